@@ -1,0 +1,127 @@
+// Reads the mask of one frame, from a drawing in text or from a PGM image of its alpha channel.
+
+// A pixel is true if it's visible.
+pub data Mask { width: Size, rows: List<List<Bool>> }
+  where width >= 1 and rows.size >= 1 and every row in rows { row.size == width }
+
+pub type MaskError =
+  | no_pixels
+  | bad_character(line: Int)
+  | uneven_row(line: Int)
+  | bad_header
+  | bad_sample
+  | cut_short
+  | extra_data
+
+pub MaskError is Shown {
+  fn text(self) -> LogLine {
+    match self {
+      :no_pixels => "the mask has no pixels"
+      :bad_character(line) => "line {line}: expected a PGM image, or rows of # and ."
+      :uneven_row(line) => "line {line} isn't as long as line 1"
+      :bad_header => "the PGM header needs a width, a height and a maximum from 1 to 65535"
+      :bad_sample => "a pixel isn't a number from 0 to the header's maximum"
+      :cut_short => "the image has fewer pixels than its header says"
+      :extra_data => "there's more after the last pixel, and a file holds just one frame"
+    }
+  }
+}
+
+pub fn parse(bytes: [u8]) -> Mask {
+  if bytes.strip_prefix("P2") is some(rest) { return parse_pgm(rest, :plain) }
+  if bytes.strip_prefix("P5") is some(rest) { return parse_pgm(rest, :raw) }
+  parse_drawing(bytes)
+}
+
+fn parse_drawing(bytes: [u8]) -> Mask {
+  drawing = (bytes.strip_prefix("\u{feff}") else bytes).trim_end()
+  if drawing.is_empty() { fail MaskError.no_pixels }
+
+  var rows = List<List<Bool>>()
+  for line in drawing.split('\n') {
+    row = line.trim_end()
+    line_number = rows.size + 1
+    if not row.all(byte => byte is '#' | '.') { fail MaskError.bad_character(line_number) }
+    if rows.size > 0 and row.size != rows[0].size { fail MaskError.uneven_row(line_number) }
+    rows.push(row.map(byte => byte == '#'))
+  }
+
+  Mask { width: rows[0].size, rows }
+}
+
+type Encoding = plain | raw
+
+// Any alpha above zero is visible, however faint.
+fn parse_pgm(after_magic: [u8], encoding: Encoding) -> Mask {
+  var reader = PgmReader { rest: after_magic }
+  width = reader.word().parse_digits(10) else fail MaskError.bad_header
+  height = reader.word().parse_digits(10) else fail MaskError.bad_header
+  maximum = reader.word().parse_digits(10) else fail MaskError.bad_header
+  if not (1 <= maximum <= 65535) { fail MaskError.bad_header }
+  if width == 0 or height == 0 { fail MaskError.no_pixels }
+
+  // Exactly one blank ends the header, since a raw sample may look like another.
+  reader.skip_comment()
+  _ = reader.byte()
+
+  // The rows grow as samples are read, so a header can't ask for more memory than its file fills.
+  var rows = List<List<Bool>>()
+  for _ in 0..height {
+    var row = List<Bool>()
+    for _ in 0..width { row.push(reader.sample(encoding, maximum) > 0) }
+    rows.push(row)
+  }
+
+  if not reader.is_finished(encoding) { fail MaskError.extra_data }
+  Mask { width: rows[0].size, rows }
+}
+
+type PgmReader { rest: [u8] }
+
+fn PgmReader.byte(edit self) -> Int {
+  first = @rest.first() else fail MaskError.cut_short
+  @rest = @rest[1..]
+  first
+}
+
+fn PgmReader.take_until(edit self, is_end: fn(u8) -> Bool) -> [u8] {
+  taken = @rest[..@rest.find_where(is_end) else @rest.size]
+  @rest = @rest[taken.size..]
+  taken
+}
+
+fn PgmReader.skip_comment(edit self) {
+  if @rest.starts_with("#") { _ = @take_until(byte => byte is '\n' | '\r') }
+}
+
+// Returns the next word that isn't in a comment. It's empty at the end of the file.
+fn PgmReader.word(edit self) -> [u8] {
+  while @rest.first() is some(first) and (first.is_space() or first == '#') {
+    @skip_comment()
+    @rest = @rest.trim_start()
+  }
+
+  @take_until(byte => byte.is_space() or byte == '#')
+}
+
+fn PgmReader.sample(edit self, encoding: Encoding, maximum: Int) -> Int {
+  value = match encoding {
+    :raw => if maximum < 256 { @byte() } else { @byte() * 256 + @byte() }
+    :plain => {
+      digits = @word()
+      if digits.is_empty() { fail MaskError.cut_short }
+      digits.parse_digits(10) else fail MaskError.bad_sample
+    }
+  }
+
+  if value > maximum { fail MaskError.bad_sample }
+  value
+}
+
+// A raw image can't even end in a blank, as that may be a sample that a bad header has shifted.
+fn PgmReader.is_finished(edit self, encoding: Encoding) -> Bool {
+  match encoding {
+    :raw => @rest.is_empty()
+    :plain => @word().is_empty()
+  }
+}
