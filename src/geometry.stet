@@ -9,7 +9,13 @@ pub type HalfPixels = Int
 // The area of the triangle a, b, p. It's positive if p is on the inner side of a polygon's edge
 // from a to b, zero if p is on that edge's line, and negative if p is on the outer side.
 pub fn turn(a: Point, b: Point, p: Point) -> HalfPixels {
+  claim result == side(a, b, p.x, p.y)
+
   (b.x - a.x) * (p.y - a.y) - (b.y - a.y) * (p.x - a.x)
+}
+
+pub spec fn side(a: Point, b: Point, x: Int, y: Int) -> Int {
+  (b.x - a.x) * (y - a.y) - (b.y - a.y) * (x - a.x)
 }
 
 // Counts around the polygon, so the index may be negative or past the end.

@@ -1,0 +1,113 @@
+// What makes an outline safe to draw with, and the check that each one passes before it's output.
+// The search only proposes outlines, so it can change without a proof of its own.
+import ./geometry { Point, side, turn }
+import ./masks { Mask }
+import ./silhouettes { Silhouette, Span, is_in_span }
+
+pub spec fn is_safe_for(corners: [Point], frame: Mask) -> Bool {
+  stays_within(corners, frame.width, frame.rows.size)
+    and is_convex(corners)
+    and holds_visible_pixels(corners, frame)
+}
+
+spec fn stays_within(corners: [Point], width: Int, height: Int) -> Bool {
+  every corner in corners { 0 <= corner.x <= width and 0 <= corner.y <= height }
+}
+
+spec fn next(i: Int, count: Int) -> Int {
+  if i + 1 == count { 0 } else { i + 1 }
+}
+
+// Every edge has all the other corners strictly on its inner side. So no edge can cross it, and
+// only its two neighbors touch it, at its ends.
+spec fn is_convex(corners: [Point]) -> Bool {
+  corners.size >= 3 and every i in 0..corners.size { faces_other_corners(corners, i) }
+}
+
+spec fn faces_other_corners(corners: [Point], start: Int) -> Bool {
+  require 0 <= start < corners.size
+
+  end = next(start, corners.size)
+  every i, corner in corners {
+    i == start or i == end or side(corners[start], corners[end], corner.x, corner.y) > 0
+  }
+}
+
+spec fn holds_visible_pixels(corners: [Point], frame: Mask) -> Bool {
+  every i in 0..corners.size {
+    faces_frame(corners[i], corners[next(i, corners.size)], frame)
+  }
+}
+
+spec fn faces_frame(a: Point, b: Point, frame: Mask) -> Bool {
+  every y, row in frame.rows {
+    every x, is_visible in row {
+      if is_visible { faces_pixel(a, b, x, y) }
+    }
+  }
+}
+
+// No part of the pixel's square is on the outer side of the edge from a to b.
+spec fn faces_pixel(a: Point, b: Point, x: Int, y: Int) -> Bool {
+  side(a, b, x, y) >= 0
+    and side(a, b, x + 1, y) >= 0
+    and side(a, b, x, y + 1) >= 0
+    and side(a, b, x + 1, y + 1) >= 0
+}
+
+pub fn is_safe(corners: [Point], silhouette: Silhouette) -> Bool {
+  claim every frame: Mask {
+    if result and silhouette.covers(frame) { is_safe_for(corners, frame) }
+  }
+
+  for start in 0..corners.size {
+    end = if start + 1 == corners.size { 0 } else { start + 1 }
+    if not clears_other_corners(corners, start, end) { return false }
+    if not clears_silhouette(corners[start], corners[end], silhouette) { return false }
+  }
+
+  corners.size >= 3 and corners.all(corner => {
+    0 <= corner.x <= silhouette.width and 0 <= corner.y <= silhouette.rows.size
+  })
+}
+
+fn clears_other_corners(corners: [Point], start: Size, end: Size) -> Bool {
+  proved require start < corners.size and end == next(start, corners.size)
+  claim result == faces_other_corners(corners, start)
+
+  for i, corner in corners {
+    if i != start and i != end and turn(corners[start], corners[end], corner) <= 0 { return false }
+  }
+
+  true
+}
+
+fn clears_silhouette(a: Point, b: Point, silhouette: Silhouette) -> Bool {
+  claim every frame: Mask {
+    if result and silhouette.covers(frame) { faces_frame(a, b, frame) }
+  }
+
+  for y, row in silhouette.rows {
+    invariant every done in 0..y {
+      every x: Int {
+        if is_in_span(silhouette.rows[done], x) { faces_pixel(a, b, x, done) }
+      }
+    }
+
+    if row is some(span) and not clears_span(a, b, span, y) { return false }
+  }
+
+  true
+}
+
+// Testing a span's own four corners settles all the pixels in it.
+fn clears_span(a: Point, b: Point, span: Span, y: Size) -> Bool {
+  claim if result {
+    every x in span.left..span.right { faces_pixel(a, b, x, y) }
+  }
+
+  turn(a, b, Point { x: span.left, y }) >= 0
+    and turn(a, b, Point { x: span.right, y }) >= 0
+    and turn(a, b, Point { x: span.left, y: y + 1 }) >= 0
+    and turn(a, b, Point { x: span.right, y: y + 1 }) >= 0
+}
