@@ -38,6 +38,14 @@ pub fn Rectangle.corners(self) -> List<Point> {
   ]
 }
 
+pub fn bounding_box(points: [Point]) -> Rectangle {
+  require not points.is_empty()
+
+  xs = points.map(point => point.x).sorted()
+  ys = points.map(point => point.y).sorted()
+  Rectangle { left: xs[0], top: ys[0], right: xs[xs.size - 1], bottom: ys[ys.size - 1] }
+}
+
 // The smallest convex polygon around the points, starting from the leftmost of the topmost ones.
 // No three of its corners are in line.
 pub fn convex_hull(take points: List<Point>) -> List<Point> {

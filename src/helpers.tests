@@ -13,3 +13,14 @@ pub fn merged(frames: [Mask]) -> Silhouette {
 
 // Takes a drawing whose rows are separated by spaces.
 pub fn drawn(rows: Str) -> Silhouette { merged([masks.parse(rows.replace(" ", "\n"))]) }
+
+pub const small_size = 12
+pub type SmallCoordinate = Int where 0 <= it < small_size
+pub data Pixel { x: SmallCoordinate, y: SmallCoordinate }
+pub type Pixels = List<Pixel> where it.size >= 1
+
+pub fn small_mask(pixels: [Pixel]) -> Mask {
+  var rows = List.filled(small_size, List.filled(small_size, false))
+  for pixel in pixels { rows[pixel.y][pixel.x] = true }
+  Mask { width: small_size, rows }
+}
