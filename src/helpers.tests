@@ -24,3 +24,12 @@ pub fn small_mask(pixels: [Pixel]) -> Mask {
   for pixel in pixels { rows[pixel.y][pixel.x] = true }
   Mask { width: small_size, rows }
 }
+
+// A disc that touches all four sides of its rectangle.
+pub fn disc(size: Size) -> Silhouette {
+  rows = List.filled_by(size, y => List.filled_by(size, x => {
+    (2 * x + 1 - size).pow(2) + (2 * y + 1 - size).pow(2) <= size * size
+  }))
+
+  merged([Mask { width: size, rows }])
+}
