@@ -1,8 +1,14 @@
 // Finds a tight outline of a sprite for each number of corners. It starts from the convex hull, and
-// keeps making the removal that adds the least area.
+// keeps making the removals that add the least area.
 import ./extensions { Gap }
-import ./geometry { HalfPixels, Point, Rectangle, corner_at }
+import ./geometry { HalfPixels, Point, Rectangle }
 import ./silhouettes { Silhouette }
+
+// The last removals add the most area, and the cheapest is often a dead end: a disc becomes a
+// hexagon whose edges all meet outside its rectangle. So once an outline is down to `beam_corners`,
+// the search follows the best `beam_width` removals, and not just one.
+const beam_corners = 16
+const beam_width = 64
 
 pub data Outline { corners: List<Point>, area: HalfPixels }
 
@@ -16,71 +22,56 @@ pub fn candidates(silhouette: Silhouette) -> List<Outline> {
   bounds = silhouette.rectangle()
   if hull.is_empty() { return [Outline(bounds.corners())] }
 
-  var search = Search { bounds, box: geometry.bounding_box(hull) }
-  search.record(Outline(search.box.corners()))
-  search.reduce(Outline(hull), [])
+  var search = Search { bounds }
+  search.record(Outline(geometry.bounding_box(hull).corners()))
+
+  var beam: List<Outline> = [Outline(hull)]
+  while not beam.is_empty() {
+    for outline in beam { search.record(outline) }
+    beam = search.reduced(beam)
+  }
+
   search.improving_outlines()
 }
 
-type Side = left | top | right | bottom
-
-data Removal { edge: Int, apex: Point, added_area: HalfPixels }
-
 type Search {
-  bounds: Rectangle,  // the sprite's rectangle
-  box: Rectangle,     // the bounding box of its visible pixels
+  bounds: Rectangle,
   smallest_by_corners: Map<Int, Outline> = Map(),
 
   // Finding an apex visits every row, and a removal leaves most gaps as they were.
   apexes: Map<Gap, Point?> = Map(),
 }
 
-// Removes corners until no more can go, and leaves any edges on the `kept` sides of the box.
-//
-// Dropping an edge that lies on the box is often cheap now and a dead end later. A disc becomes a
-// hexagon whose edges all meet outside the rectangle. So each of the four is tried both ways.
-fn Search.reduce(edit self, take start: Outline, take kept: List<Side>) {
-  var outline = start
-  loop {
-    @record(outline)
-    removal = @cheapest_removal(outline.corners, kept) else return
-    reduced = Outline {
-      corners: extensions.extended_to(outline.corners, removal.apex),
-      area: outline.area + removal.added_area,
-    }
+// A way to remove a corner from `beam[parent]`, and the area that the outline would then have.
+data Removal { parent: Size, apex: Point, area: HalfPixels }
 
-    if side_along(@box, outline.corners, removal.edge) is some(side) {
-      @reduce(reduced, copy kept)
-      kept.push(side)
-    } else {
-      outline = reduced
-    }
+// The smallest outlines that one removal makes from those in the beam.
+fn Search.reduced(edit self, beam: [Outline]) -> List<Outline> {
+  width = if beam[0].corners.size <= beam_corners { beam_width } else { 1 }
+  var removals = @removals(beam), reduced = List<Outline>()
+  removals.sort_by_int(removal => removal.area)
+  for removal in removals {
+    corners = extensions.extended_to(beam[removal.parent].corners, removal.apex)
+    reduced.push_unique(Outline { corners, area: removal.area })
+    if reduced.size == width { break }
   }
+
+  reduced
 }
 
-fn Search.cheapest_removal(edit self, corners: [Point], kept: [Side]) -> Removal? {
+fn Search.removals(edit self, beam: [Outline]) -> List<Removal> {
   bounds = @bounds
-  var cheapest: Removal? = none
-  for edge in 0..corners.size {
-    if side_along(@box, corners, edge) is some(side) and kept.has(side) { continue }
-
-    gap = extensions.gap_at(corners, edge)
-    apex = @apexes.get_or_insert_by(gap, () => gap.apex(bounds)) else continue
-    added_area = extensions.added_area(corners, edge, apex)
-    if cheapest is some(rival) and rival.added_area <= added_area { continue }
-    cheapest = Removal { edge, apex, added_area }
+  var removals = List<Removal>()
+  for parent, outline in beam {
+    for edge in 0..outline.corners.size {
+      gap = extensions.gap_at(outline.corners, edge)
+      apex = @apexes.get_or_insert_by(gap, () => gap.apex(bounds)) else continue
+      area = outline.area + extensions.added_area(outline.corners, edge, apex)
+      removals.push(Removal { parent, apex, area })
+    }
   }
 
-  cheapest
-}
-
-fn side_along(box: Rectangle, corners: [Point], edge: Int) -> Side? {
-  (a, b) = (corners[edge], corner_at(corners, edge + 1))
-  if a.x == box.left and b.x == box.left { return :left }
-  if a.y == box.top and b.y == box.top { return :top }
-  if a.x == box.right and b.x == box.right { return :right }
-  if a.y == box.bottom and b.y == box.bottom { return :bottom }
-  none
+  removals
 }
 
 fn Search.record(edit self, outline: Outline) {

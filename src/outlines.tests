@@ -11,6 +11,11 @@ test "a staircase has a triangle, if that fits in its rectangle" {
   expect candidates(drawn("### ##. #.."))[0].corners.size == 4
 }
 
+test "a triangle is found even where the cheapest removals don't lead to it" {
+  triangle = candidates(drawn("........ ........ .....#.. ........ .....#.. ......#."))[0]
+  expect triangle.corners.size == 3 and triangle.area == 18
+}
+
 test "a disc has an outline for each small number of corners" {
   found = candidates(disc(each(32, 100)))
   expect found.first_items(5).map(outline => outline.corners.size) == [4, 5, 6, 7, 8]
