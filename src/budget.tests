@@ -1,0 +1,37 @@
+expect share_out([], 5) == []
+
+test "corners go to the sprite that gains more from them" {
+  expect share_out([[0, 5, 8], [0, 7, 9]], 1) == [0, 1]
+  expect share_out([[0, 5, 8], [0, 7, 9]], 3) == [2, 1]
+}
+
+test "a sprite can win corners that only pay together" {
+  expect share_out([[0, 5, 9], [0, 1, 20], [0, 6]], 2) == [0, 2, 0]
+}
+
+test "corners that gain nothing are left unspent, however many there are" {
+  expect share_out([[0, 4, 4], [0, 0], [3]], 1 << 56) == [1, 0, 0]
+}
+
+type SmallMenu = List<u8> where 1 <= it.size <= 5
+type SmallSpare = Int where 0 <= it <= 12
+
+test "the shares gain as much as the best of all possible shares" (
+  a: SmallMenu,
+  b: SmallMenu,
+  c: SmallMenu,
+  spare: SmallSpare,
+) {
+  var most = 0
+  for i in 0..a.size {
+    for j in 0..b.size {
+      for k in 0..c.size {
+        if i + j + k <= spare { most = max(most, Int(a[i]) + b[j] + c[k]) }
+      }
+    }
+  }
+
+  shares = share_out([a.map(n => Int(n)), b.map(n => Int(n)), c.map(n => Int(n))], spare)
+  expect shares.sum() <= spare
+  expect Int(a[shares[0]]) + b[shares[1]] + c[shares[2]] == most
+}
