@@ -1,0 +1,106 @@
+// Chooses an outline for every sprite, within the corner budget.
+import ./budget { Menu }
+import ./geometry { HalfPixels }
+import ./masks { Mask }
+import ./outlines { Outline }
+import ./safety
+import ./silhouettes { Silhouette }
+
+pub data Sprite { name: Text, appearances: Size, silhouette: Silhouette }
+
+pub fn Sprite.plain_area(self) -> HalfPixels { 2 * @silhouette.width * @silhouette.rows.size }
+
+pub data Terms {
+  budget: Size,       // the most corners that all the outlines may have together
+  corner_cost: Size,  // how many pixels could be drawn in the time that an extra corner takes
+}
+
+pub data BudgetTooSmall { needed: Int }
+
+// Returns the sprites' outlines, in their order.
+pub fn choose_outlines(sprites: [Sprite], terms: Terms) -> List<Outline> {
+  claim if succeeds { result.size == sprites.size }
+  claim if succeeds { result.sum(outline => outline.corners.size) <= terms.budget }
+
+  // No outline is slower to draw than the plain rectangle.
+  claim if succeeds {
+    every i, outline in result { is_no_slower(sprites[i], outline, terms.corner_cost) }
+  }
+
+  claim if succeeds {
+    every i, outline in result {
+      every frame: Mask {
+        if sprites[i].silhouette.covers(frame) { safety.is_safe_for(outline.corners, frame) }
+      }
+    }
+  }
+
+  ladders = sprites.map(sprite => sprite.ladder(terms.corner_cost))
+  needed = ladders.sum(ladder => ladder[0].corners.size)
+  spare = Size.of(terms.budget - needed) else fail BudgetTooSmall { needed }
+
+  menus = List.filled_by(sprites.size, i => sprites[i].menu(ladders[i], terms.corner_cost))
+  shares = budget.share_out(menus, spare)
+
+  var chosen = List<Outline>()
+  for i, sprite in sprites {
+    invariant chosen.size == i
+    invariant chosen.sum(outline => outline.corners.size)
+      <= ladders[..i].sum(ladder => ladder[0].corners.size) + shares[..i].sum()
+
+    outline = ladders[i][shares[i]]
+    if not safety.is_safe(outline.corners, sprite.silhouette) { panic("an outline is unsafe") }
+    if outline.area != geometry.area(outline.corners) { panic("a tracked area is wrong") }
+    chosen.push(outline)
+  }
+
+  chosen
+}
+
+pub spec fn is_no_slower(sprite: Sprite, outline: Outline, corner_cost: Int) -> Bool {
+  saved = 2 * sprite.silhouette.width * sprite.silhouette.rows.size - outline.area
+  saved >= 0 and saved >= 2 * corner_cost * (outline.corners.size - 4)
+}
+
+// What the outline saves at each appearance once its extra corners are paid for, or none if it
+// doesn't cover them.
+pub fn Sprite.net_saving(self, outline: Outline, corner_cost: Size) -> HalfPixels? {
+  claim if result is not none { is_no_slower(self, outline, corner_cost) }
+
+  saved = @plain_area() - outline.area
+  extra_corners = max(outline.corners.size - 4, 0)
+  cost = 2 * i128(corner_cost) * extra_corners
+  if cost <= saved { saved - Int(cost) } else { none }
+}
+
+// A sprite's best outline with its fewest corners, then with up to one more, two more, and so on.
+type Ladder = List<Outline> where it.size >= 1
+
+fn Sprite.ladder(self, corner_cost: Size) -> Ladder {
+  claim every spare, outline in result {
+    outline.corners.size <= result[0].corners.size + spare
+      and is_no_slower(self, outline, corner_cost)
+  }
+
+  var ladder = List<Outline>(), best_saving = 0
+  for outline in outlines.candidates(@silhouette) {
+    saving = @net_saving(outline, corner_cost) else continue
+    if not ladder.is_empty() {
+      if saving <= best_saving { continue }
+      while ladder[0].corners.size + ladder.size < outline.corners.size {
+        ladder.push(ladder[ladder.size - 1])
+      }
+    }
+
+    ladder.push(outline)
+    best_saving = saving
+  }
+
+  ladder
+}
+
+fn Sprite.menu(self, ladder: Ladder, corner_cost: Size) -> Menu {
+  ladder.map(outline => {
+    @appearances * (@net_saving(outline, corner_cost) else panic("a ladder's outlines all pay"))
+  })
+}

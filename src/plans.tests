@@ -1,0 +1,137 @@
+import ./geometry { Point }
+import ./helpers { Pixels, disc, drawn, merged, points, small_mask, small_size }
+
+fn sprite_of(silhouette: Silhouette, appearances: Size = 1) -> Sprite {
+  Sprite { name: "sprite", appearances, silhouette }
+}
+
+fn corner_counts(sprites: [Sprite], corners: Size, corner_cost: Size) -> List<Int> {
+  choose_outlines(sprites, Terms { budget: corners, corner_cost }).map(each => each.corners.size)
+}
+
+test "a sprite keeps its rectangle unless a polygon saves more than it costs" {
+  // A fifth corner saves 8 pixels.
+  sprites = [sprite_of(drawn("##### ####. ###.. ##... #...."), each(1, 1000))]
+  expect corner_counts(sprites, 99, corner_cost: 7) == [5]
+  expect choose_outlines(sprites, Terms { budget: 99, corner_cost: each(8, 9, 1 << 56) })
+    == [Outline(points([(0, 0), (5, 0), (5, 5), (0, 5)]))]
+}
+
+test "trimming a blank margin needs no extra corners" {
+  expect choose_outlines([sprite_of(drawn("... .#."))], Terms { budget: 4, corner_cost: 999 })
+    == [Outline(points([(1, 1), (2, 1), (2, 2), (1, 2)]))]
+}
+
+test "corners go to the sprite that appears more often, or that has more to save" {
+  expect corner_counts([sprite_of(disc(32), 1), sprite_of(disc(32), 2)], 12, 1) == [4, 8]
+  expect corner_counts([sprite_of(disc(64), 1), sprite_of(disc(32), 2)], 12, 1) == [8, 4]
+}
+
+test "a sprite that never appears gets no spare corners" {
+  expect corner_counts([sprite_of(disc(32), 0)], 99, 0) == [4]
+}
+
+test "a budget has to cover every sprite's simplest outline" {
+  sprites = [sprite_of(drawn("#")), sprite_of(drawn("##. #.. ..."))]
+  expect corner_counts(sprites, 6, 1) fails BudgetTooSmall { needed: 7 }
+  expect corner_counts(sprites, 7, 1) == [4, 3]
+  expect corner_counts([], 0, 0) == []
+}
+
+// The rest tests the spec's rules in other terms than the code's, without assuming convexity.
+
+fn shoelace(corners: [Point]) -> Int {
+  var total = 0
+  for i, a in corners {
+    b = corners[(i + 1) % corners.size]
+    total += a.x * b.y - b.x * a.y
+  }
+
+  total
+}
+
+// Counts the edges that a ray from the point crosses.
+fn surrounds(corners: [Point], x: F64, y: F64) -> Bool {
+  var is_inside = false
+  for i, a in corners {
+    b = corners[(i + 1) % corners.size]
+    if (F64(a.y) < y) == (F64(b.y) < y) { continue }
+    crossing = F64(a.x) + (y - F64(a.y)) * F64(b.x - a.x) / F64(b.y - a.y)
+    if crossing > x { is_inside = not is_inside }
+  }
+
+  is_inside
+}
+
+fn crosses_itself(corners: [Point]) -> Bool {
+  for i, a in corners {
+    b = corners[(i + 1) % corners.size]
+    for j, c in corners {
+      d = corners[(j + 1) % corners.size]
+      if shoelace([a, b, c]) * shoelace([a, b, d]) < 0
+          and shoelace([c, d, a]) * shoelace([c, d, b]) < 0 {
+        return true
+      }
+    }
+  }
+
+  false
+}
+
+type Few = Int where 0 <= it <= 8
+data Animation { frames: [Pixels; 2], appearances: Few }
+
+test "every plan keeps the spec's rules" (
+  animations: [Animation; 3],
+  spare: Few,
+  corner_cost: Few,
+) {
+  sprites = animations.map(animation => {
+    sprite_of(merged(animation.frames.map(frame => small_mask(frame))), animation.appearances)
+  })
+
+  chosen = choose_outlines(sprites, Terms { budget: 12 + spare, corner_cost })
+  expect chosen.sum(outline => outline.corners.size) <= 12 + spare
+
+  for i, animation in animations {
+    corners = chosen[i].corners
+    expect not crosses_itself(corners)
+    expect corners.all(corner => 0 <= corner.x <= small_size and 0 <= corner.y <= small_size)
+    expect 2 * small_size * small_size - shoelace(corners) >= 2 * corner_cost * (corners.size - 4)
+    for pixel in animation.frames[0] + animation.frames[1] {
+      for (dx, dy) in [(0.001, 0.001), (0.999, 0.001), (0.001, 0.999), (0.999, 0.999)] {
+        expect surrounds(corners, F64(pixel.x) + dx, F64(pixel.y) + dy)
+      }
+    }
+  }
+}
+
+fn drawing_time(sprite: Sprite, outline: Outline, corner_cost: Int) -> Int {
+  sprite.appearances * (shoelace(outline.corners) + 2 * corner_cost * max(outline.corners.size, 4))
+}
+
+test "no other pair of candidates within the budget is quicker to draw" (
+  shapes: [(Pixels, Few); 2],
+  spare: Few,
+  corner_cost: Few,
+) {
+  a = sprite_of(merged([small_mask(shapes[0].0)]), shapes[0].1)
+  b = sprite_of(merged([small_mask(shapes[1].0)]), shapes[1].1)
+  terms = Terms { budget: 6 + spare, corner_cost }
+  candidates_for_b = outlines.candidates(b.silhouette)
+  var times = List<Int>()
+  for for_a in outlines.candidates(a.silhouette) {
+    for for_b in candidates_for_b {
+      if for_a.corners.size + for_b.corners.size > terms.budget { continue }
+      times.push(drawing_time(a, for_a, corner_cost) + drawing_time(b, for_b, corner_cost))
+    }
+  }
+
+  if times.min() is some(quickest) {
+    chosen = choose_outlines([a, b], terms)
+    expect drawing_time(a, chosen[0], corner_cost) + drawing_time(b, chosen[1], corner_cost)
+      == quickest
+  } else {
+    expect choose_outlines([a, b], terms) fails BudgetTooSmall { .. }
+  }
+}
