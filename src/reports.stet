@@ -1,0 +1,109 @@
+// Works out what the chosen outlines save, and writes that as a table or as JSON.
+import json { Json }
+import unicode
+import ./geometry { HalfPixels }
+import ./outlines { Outline }
+import ./plans { Sprite, Terms }
+
+pub type Pixels = Decimal(1)
+
+fn pixels(area: HalfPixels) -> Pixels { Pixels.units(area * 5) }
+
+// Whether the sprites' total area fits in a report. No gain or saving can be larger than that.
+pub fn can_count(sprites: [Sprite]) -> Bool {
+  sprites.sum(sprite => i128(sprite.appearances) * sprite.plain_area()) <= Int.max_value() / 5
+}
+
+pub data Report { sprites: List<Entry>, total: Total }
+
+// Its areas are for one appearance.
+pub data Entry {
+  name: Text,
+  width: Int,
+  height: Int,
+  appearances: Int,
+  is_plain_rectangle: Bool,
+  area: Pixels,
+  saved: Pixels,
+  outline: List<(Int, Int)>,
+}
+
+// Its areas count every appearance of every sprite.
+pub data Total {
+  budget: Int,
+  corners: Int = 0,
+  plain_area: Pixels = pixels(0),
+  saved: Pixels = pixels(0),
+  net_saved: Pixels = pixels(0),
+}
+
+Report is Json
+
+pub fn Report.new(sprites: [Sprite], chosen: [Outline], terms: Terms) -> Report {
+  require chosen.size == sprites.size
+
+  var entries = List<Entry>(), total = Total { budget: terms.budget }
+  for i, sprite in sprites {
+    outline = chosen[i]
+    saved = sprite.plain_area() - outline.area
+    net_saved = sprite.net_saving(outline, terms.corner_cost) else panic("a chosen outline pays")
+    entries.push(Entry {
+      name: sprite.name,
+      width: sprite.silhouette.width,
+      height: sprite.silhouette.rows.size,
+      appearances: sprite.appearances,
+      is_plain_rectangle: saved == 0,
+      area: pixels(outline.area),
+      saved: pixels(saved),
+      outline: outline.corners.map(corner => (corner.x, corner.y)),
+    })
+
+    total.corners += outline.corners.size
+    total.plain_area += pixels(sprite.appearances * sprite.plain_area())
+    total.saved += pixels(sprite.appearances * saved)
+    total.net_saved += pixels(sprite.appearances * net_saved)
+  }
+
+  Report { sprites: entries, total }
+}
+
+pub fn Report.as_json(self) -> Text { json.encode(self) + "\n" }
+
+pub fn Report.as_table(self) -> Text {
+  var rows: List<List<Text>> = [
+    ["sprite", "size", "appearances", "corners", "saved", "", "outline"],
+  ]
+  for entry in @sprites { rows.push(entry.cells()) }
+  unicode.format_table(rows, [:left, :right, :right, :right, :right, :right])
+    + "\n"
+    + @total.summary()
+}
+
+fn Entry.cells(self) -> List<Text> {
+  corners = @outline.map(((x, y)) => "{x},{y}").join(" ")
+  [
+    @name,
+    "{@width}x{@height}",
+    "{@appearances}",
+    "{@outline.size}",
+    "{@saved}",
+    percentage(@saved, @saved + @area),
+    if @is_plain_rectangle { "{corners} (plain rectangle)" } else { corners },
+  ]
+}
+
+fn Total.summary(self) -> Text {
+  """
+    Corners used: {@corners} of {@budget}
+    Pixels saved over all appearances: {@saved} of {@plain_area} ({percentage(@saved, @plain_area)})
+    After paying for extra corners: {@net_saved} ({percentage(@net_saved, @plain_area)})
+
+    """
+}
+
+fn percentage(part: Pixels, whole: Pixels) -> Text {
+  if whole.units == 0 { return "0.0%" }
+  tenths =
+    part.units.mul_div(1000, whole.units, :half_even) else panic("a part is within its whole")
+  "{tenths / 10}.{tenths % 10}%"
+}
