@@ -17,3 +17,17 @@
 4. Every sprite gets an outline, and together they have no more corners than the budget.
 5. No sprite gets a polygon that saves less than its extra corners cost.
 6. Corners go where they save the most, counting how often each sprite appears.
+
+## Other rules that a user would notice
+- The corners are shared to maximize the sum of appearances × (area saved − cost of extra corners).
+- A sprite takes more corners only if that leaves it strictly better off. So a polygon that just
+  breaks even loses to the rectangle, and some of the budget may go unused.
+- An outline of three or four corners costs nothing extra, so a blank margin is always trimmed.
+- A sprite with no appearances gets the outline with the fewest corners.
+- Four corners for each sprite are always enough. Fewer will do only where triangles are found, and
+  extending edges misses some, such as those around a solid block.
+- Where two sprites would gain the same from a corner, the one listed later gets it.
+- Names have to be unique and not blank. An unknown field in sprites.json is refused.
+- A mask has to be inside the folder, and a file holds one frame.
+- A list is refused if its appearances add up to more than about 9 × 10^17 pixels, which the report
+  couldn't count exactly.
