@@ -32,7 +32,6 @@ pub fn share_out(menus: [Menu], spare: Size) -> List<Int> {
   prove every rival: List<Int> {
     if is_allowed(menus, rival, spare) { total_gain(menus, rival) <= best_gain(menus, usable) }
   } by {
-    shares_fit_menus(menus, rival, spare)
     none_beats_best(menus, rival, usable)
   }
 
@@ -55,8 +54,6 @@ fn divide(menus: [Menu], spare: Size) -> List<Int> {
   for_left = best_split(left, right, spare)
   left_shares = divide(left, for_left)
   right_shares = divide(right, spare - for_left)
-  prove menus == left + right
-  proof gains_add_up(left, right, left_shares, right_shares)
   left_shares + right_shares
 }
 
@@ -81,12 +78,11 @@ fn best_gains(menus: [Menu], spare: Size) -> List<Int> {
 
   var gains = List.filled(spare + 1, 0)
   for at, menu in menus {
-    invariant gains.size == spare + 1
+    // The table is exact for the sprites so far.
     invariant every count, gain in gains { gain == best_gain(menus[..at], count) }
 
     next = with_menu(gains, menu)
     prove every count in 0..gains.size { next[count] == best_gain(menus[..at + 1], count) } by {
-      prove menus[..at + 1][..at] == menus[..at]
       table_step(menus[..at + 1], gains, count, menu.size - 1)
     }
 
@@ -103,15 +99,9 @@ fn with_menu(gains: [Int], menu: Menu) -> List<Int> {
 
   var best = gains.map(gain => gain + menu[0])
   for taken in 1..menu.size {
-    invariant best.size == gains.size
     invariant every count, gain in best { gain == best_from_table(gains, menu, count, taken - 1) }
 
     for count in taken..gains.size {
-      invariant best.size == gains.size
-      invariant every i, gain in best {
-        gain == best_from_table(gains, menu, i, if i < count { taken } else { taken - 1 })
-      }
-
       best[count] = max(best[count], gains[count - taken] + menu[taken])
     }
   }

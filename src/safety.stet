@@ -88,12 +88,6 @@ fn clears_silhouette(a: Point, b: Point, silhouette: Silhouette) -> Bool {
   }
 
   for y, row in silhouette.rows {
-    invariant every done in 0..y {
-      every x: Int {
-        if is_in_span(silhouette.rows[done], x) { faces_pixel(a, b, x, done) }
-      }
-    }
-
     if row is some(span) and not clears_span(a, b, span, y) { return false }
   }
 

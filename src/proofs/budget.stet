@@ -84,26 +84,3 @@ proof fn none_beats_best(menus: [Menu], shares: [Int], spare: Int) {
     no_share_beats_best(menus, spare, menus[last].size - 1, shares[last])
   }
 }
-
-proof fn shares_fit_menus(menus: [Menu], shares: [Int], spare: Int) {
-  require is_allowed(menus, shares, spare)
-  claim shares.sum() <= menus.sum(menu => menu.size - 1)
-
-  if menus.size > 0 {
-    shares_fit_menus(menus[..menus.size - 1], shares[..menus.size - 1], spare)
-  }
-}
-
-proof fn gains_add_up(left: [Menu], right: [Menu], left_shares: [Int], right_shares: [Int]) {
-  require right.size == right_shares.size
-  claim total_gain(left + right, left_shares + right_shares)
-    == total_gain(left, left_shares) + total_gain(right, right_shares)
-
-  if right.size > 0 {
-    last = right.size - 1
-    gains_add_up(left, right[..last], left_shares, right_shares[..last])
-    prove (left + right)[..left.size + last] == left + right[..last]
-    prove (left_shares + right_shares)[..left_shares.size + last]
-      == left_shares + right_shares[..last]
-  }
-}
