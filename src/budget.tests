@@ -35,3 +35,8 @@ test "the shares gain as much as the best of all possible shares" (
   expect shares.sum() <= spare
   expect Int(a[shares[0]]) + b[shares[1]] + c[shares[2]] == most
 }
+
+test "a tie goes to the sprite that's listed later" {
+  expect share_out([[0, 5], [0, 5], [0, 5]], 1) == [0, 0, 1]
+  expect share_out([[0, 5], [0, 5], [0, 5]], 2) == [0, 1, 1]
+}
