@@ -21,15 +21,42 @@ pub spec fn side(a: Point, b: Point, x: Int, y: Int) -> Int {
 // Counts around the polygon, so the index may be negative or past the end.
 pub fn corner_at(corners: [Point], index: Int) -> Point { corners[index.floor_mod(corners.size)] }
 
+// The shoelace formula, which gives the area inside any polygon that doesn't cross itself.
+pub spec fn enclosed_area(corners: [Point]) -> Int {
+  if corners.is_empty() { return 0 }
+  swept_area(corners, corners.size - 1) + cross(corners[corners.size - 1], corners[0])
+}
+
+// What the first `edges` edges sweep out, as seen from the origin.
+spec fn swept_area(corners: [Point], edges: Int) -> Int {
+  require 0 <= edges < corners.size
+
+  if edges == 0 { return 0 }
+  swept_area(corners, edges - 1) + cross(corners[edges - 1], corners[edges])
+}
+
+spec fn cross(a: Point, b: Point) -> Int { a.x * b.y - b.x * a.y }
+
 pub fn area(corners: [Point]) -> HalfPixels {
+  claim result == enclosed_area(corners)
+
   var total = 0
-  for i in 2..corners.size { total += turn(corners[0], corners[i - 1], corners[i]) }
+  for i in 2..corners.size {
+    invariant if i <= corners.size {
+      total == swept_area(corners, i - 1) + cross(corners[i - 1], corners[0])
+    }
+
+    total += turn(corners[0], corners[i - 1], corners[i])
+  }
+
   total
 }
 
 pub data Rectangle { left: Int, top: Int, right: Int, bottom: Int }
 
 pub fn Rectangle.corners(self) -> List<Point> {
+  claim result.size == 4 and enclosed_area(result) == 2 * (@right - @left) * (@bottom - @top)
+
   [
     Point { x: @left, y: @top },
     Point { x: @right, y: @top },

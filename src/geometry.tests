@@ -24,3 +24,19 @@ test "a hull is made of the given points, and surrounds them all" (
     expect turn(corner, next, corner_at(hull, i + 2)) > 0
   }
 }
+
+test "an area agrees with a count of the grid's points, by Pick's theorem" (
+  pairs: List<(Coordinate, Coordinate)>,
+) {
+  hull = convex_hull(points([(4, 4), (5, 4), (4, 5)]) + pairs.map(((x, y)) => Point { x, y }))
+  var inside = 0, on_edge = 0
+  for y in 0..=9 {
+    for x in 0..=9 {
+      turns = List.filled_by(hull.size, i => turn(hull[i], corner_at(hull, i + 1), Point { x, y }))
+      if turns.all(each => each > 0) { inside += 1 }
+      if turns.min() == 0 { on_edge += 1 }
+    }
+  }
+
+  expect area(hull) == 2 * inside + on_edge - 2
+}

@@ -10,9 +10,12 @@ import ./silhouettes { Silhouette }
 const beam_corners = 16
 const beam_width = 64
 
-pub data Outline { corners: List<Point>, area: HalfPixels }
+pub type Outline { pub readonly corners: List<Point>, pub readonly area: HalfPixels }
+  claim @area == geometry.enclosed_area(@corners)
 
 pub fn Outline.new(take corners: List<Point>) -> Outline {
+  claim result.corners == old corners
+
   Outline { area: geometry.area(corners), corners }
 }
 
@@ -51,8 +54,9 @@ fn Search.reduced(edit self, beam: [Outline]) -> List<Outline> {
   var removals = @removals(beam), reduced = List<Outline>()
   removals.sort_by_int(removal => removal.area)
   for removal in removals {
-    corners = extensions.extended_to(beam[removal.parent].corners, removal.apex)
-    reduced.push_unique(Outline { corners, area: removal.area })
+    outline = Outline(extensions.extended_to(beam[removal.parent].corners, removal.apex))
+    if outline.area != removal.area { panic("a tracked area is wrong") }
+    reduced.push_unique(outline)
     if reduced.size == width { break }
   }
 

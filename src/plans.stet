@@ -1,6 +1,6 @@
 // Chooses an outline for every sprite, within the corner budget.
 import ./budget { Menu }
-import ./geometry { HalfPixels }
+import ./geometry { HalfPixels, enclosed_area }
 import ./masks { Mask }
 import ./outlines { Outline }
 import ./safety
@@ -50,7 +50,6 @@ pub fn choose_outlines(sprites: [Sprite], terms: Terms) -> List<Outline> {
 
     outline = ladders[i][shares[i]]
     if not safety.is_safe(outline.corners, sprite.silhouette) { panic("an outline is unsafe") }
-    if outline.area != geometry.area(outline.corners) { panic("a tracked area is wrong") }
     chosen.push(outline)
   }
 
@@ -58,8 +57,13 @@ pub fn choose_outlines(sprites: [Sprite], terms: Terms) -> List<Outline> {
 }
 
 pub spec fn is_no_slower(sprite: Sprite, outline: Outline, corner_cost: Int) -> Bool {
-  saved = 2 * sprite.silhouette.width * sprite.silhouette.rows.size - outline.area
+  saved = area_saved(sprite, outline)
   saved >= 0 and saved >= 2 * corner_cost * (outline.corners.size - 4)
+}
+
+// In half pixels, and measured from the outline's corners.
+pub spec fn area_saved(sprite: Sprite, outline: Outline) -> Int {
+  2 * sprite.silhouette.width * sprite.silhouette.rows.size - enclosed_area(outline.corners)
 }
 
 // What the outline saves at each appearance once its extra corners are paid for, or none if it
