@@ -19,17 +19,39 @@ pub fn Outline.new(take corners: List<Point>) -> Outline {
   Outline { area: geometry.area(corners), corners }
 }
 
+pub spec fn is_improving(outlines: [Outline]) -> Bool {
+  every later in 0..outlines.size {
+    every earlier in 0..later {
+      outlines[earlier].corners.size < outlines[later].corners.size
+        and outlines[earlier].area > outlines[later].area
+    }
+  }
+}
+
+pub spec fn has_one_within(outlines: [Outline], corners: Int, area: Int) -> Bool {
+  any outline in outlines { outline.corners.size <= corners and outline.area <= area }
+}
+
 // Returns outlines with ever more corners and ever less area. The first has three or four corners.
 pub fn candidates(silhouette: Silhouette) -> List<Outline> {
+  claim is_improving(result)
+
+  // There's always one that's no worse than the plain rectangle.
+  claim has_one_within(result, 4, 2 * silhouette.width * silhouette.rows.size)
+
   hull = silhouette.hull()
   bounds = silhouette.rectangle()
   if hull.is_empty() { return [Outline(bounds.corners())] }
 
   var search = Search { bounds }
+  search.record(Outline(bounds.corners()))
   search.record(Outline(geometry.bounding_box(hull).corners()))
 
   var beam: List<Outline> = [Outline(hull)]
   while not beam.is_empty() {
+    invariant search.smallest_by_corners.get(4) is some(best)
+      and best.area <= 2 * silhouette.width * silhouette.rows.size
+
     for outline in beam { search.record(outline) }
     beam = search.reduced(beam)
   }
@@ -44,6 +66,7 @@ type Search {
   // Finding an apex visits every row, and a removal leaves most gaps as they were.
   apexes: Map<Gap, Point?> = Map(),
 }
+  claim every count, outline in @smallest_by_corners { outline.corners.size == count }
 
 // A way to remove a corner from `beam[parent]`, and the area that the outline would then have.
 data Removal { parent: Size, apex: Point, area: HalfPixels }
@@ -85,8 +108,21 @@ fn Search.record(edit self, outline: Outline) {
 }
 
 fn Search.improving_outlines(self) -> List<Outline> {
+  claim is_improving(result)
+  claim every count, outline in @smallest_by_corners { has_one_within(result, count, outline.area) }
+
+  found = @smallest_by_corners.values().sorted_by(outline => outline.corners.size)
   var improving = List<Outline>()
-  for outline in @smallest_by_corners.values().sorted_by(found => found.corners.size) {
+  for at, outline in found {
+    invariant is_improving(improving)
+    invariant every kept in improving {
+      every i in at..found.size { kept.corners.size < found[i].corners.size }
+    }
+
+    invariant every i in 0..at {
+      has_one_within(improving, found[i].corners.size, found[i].area)
+    }
+
     if improving.last() is some(simpler) and simpler.area <= outline.area { continue }
     improving.push(outline)
   }

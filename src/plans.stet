@@ -19,6 +19,9 @@ pub data BudgetTooSmall { needed: Int }
 
 // Returns the sprites' outlines, in their order.
 pub fn choose_outlines(sprites: [Sprite], terms: Terms) -> List<Outline> {
+  // Four corners for each sprite are always enough.
+  claim if terms.budget >= 4 * sprites.size { succeeds }
+
   claim if succeeds { result.size == sprites.size }
   claim if succeeds { result.sum(outline => outline.corners.size) <= terms.budget }
 
@@ -69,7 +72,7 @@ pub spec fn area_saved(sprite: Sprite, outline: Outline) -> Int {
 // What the outline saves at each appearance once its extra corners are paid for, or none if it
 // doesn't cover them.
 pub fn Sprite.net_saving(self, outline: Outline, corner_cost: Size) -> HalfPixels? {
-  claim if result is not none { is_no_slower(self, outline, corner_cost) }
+  claim (result is not none) == is_no_slower(self, outline, corner_cost)
 
   saved = @plain_area() - outline.area
   extra_corners = max(outline.corners.size - 4, 0)
@@ -81,19 +84,35 @@ pub fn Sprite.net_saving(self, outline: Outline, corner_cost: Size) -> HalfPixel
 type Ladder = List<Outline> where it.size >= 1
 
 fn Sprite.ladder(self, corner_cost: Size) -> Ladder {
+  claim result[0].corners.size <= 4
   claim every spare, outline in result {
     outline.corners.size <= result[0].corners.size + spare
       and is_no_slower(self, outline, corner_cost)
   }
 
+  found = outlines.candidates(@silhouette)
   var ladder = List<Outline>(), best_saving = 0
-  for outline in outlines.candidates(@silhouette) {
+  for at, outline in found {
+    invariant every spare, rung in ladder {
+      rung.corners.size <= ladder[0].corners.size + spare and is_no_slower(self, rung, corner_cost)
+    }
+
+    invariant if ladder.size > 0 {
+      every i in at..found.size {
+        ladder[0].corners.size + ladder.size <= found[i].corners.size
+      }
+    }
+
+    invariant every i in 0..at {
+      if is_no_slower(self, found[i], corner_cost) {
+        ladder.size > 0 and ladder[0].corners.size <= found[i].corners.size
+      }
+    }
+
     saving = @net_saving(outline, corner_cost) else continue
     if not ladder.is_empty() {
       if saving <= best_saving { continue }
-      while ladder[0].corners.size + ladder.size < outline.corners.size {
-        ladder.push(ladder[ladder.size - 1])
-      }
+      ladder.grow_to(outline.corners.size - ladder[0].corners.size, ladder[ladder.size - 1])
     }
 
     ladder.push(outline)
