@@ -6,6 +6,8 @@ import ./outlines { Outline }
 import ./safety
 import ./silhouettes { Silhouette }
 
+part proofs/plans
+
 pub data Sprite { name: Text, appearances: Size, silhouette: Silhouette }
 
 pub fn Sprite.plain_area(self) -> HalfPixels { 2 * @silhouette.width * @silhouette.rows.size }
@@ -19,15 +21,19 @@ pub data BudgetTooSmall { needed: Int }
 
 // Returns the sprites' outlines, in their order.
 pub fn choose_outlines(sprites: [Sprite], terms: Terms) -> List<Outline> {
+  claim if succeeds { keeps_terms(sprites, result, terms) }
+
   // Four corners for each sprite are always enough.
   claim if terms.budget >= 4 * sprites.size { succeeds }
 
-  claim if succeeds { result.size == sprites.size }
-  claim if succeeds { result.sum(outline => outline.corners.size) <= terms.budget }
-
-  // No outline is slower to draw than the plain rectangle.
-  claim if succeeds {
-    every i, outline in result { is_no_slower(sprites[i], outline, terms.corner_cost) }
+  // If any choice among the search's outlines keeps the terms, there's a plan that gains as much.
+  claim every rival: List<Outline> {
+    if keeps_terms(sprites, rival, terms)
+        and (every i, outline in rival {
+          outlines.candidates(sprites[i].silhouette).has(outline)
+        }) {
+      succeeds and plan_gain(sprites, rival, terms) <= plan_gain(sprites, result, terms)
+    }
   }
 
   claim if succeeds {
@@ -40,6 +46,23 @@ pub fn choose_outlines(sprites: [Sprite], terms: Terms) -> List<Outline> {
 
   ladders = sprites.map(sprite => sprite.ladder(terms.corner_cost))
   needed = ladders.sum(ladder => ladder[0].corners.size)
+  prove every rival: List<Outline> {
+    if keeps_terms(sprites, rival, terms)
+        and (every i, outline in rival {
+          outlines.candidates(sprites[i].silhouette).has(outline)
+        }) {
+      are_matched(sprites, ladders, rival, terms.corner_cost)
+    }
+  }
+
+  prove every rival: List<Outline> {
+    if are_matched(sprites, ladders, rival, terms.corner_cost) {
+      needed <= rival.sum(outline => outline.corners.size)
+    }
+  } by {
+    rungs_fit(sprites, ladders, rival, terms.corner_cost)
+  }
+
   spare = Size.of(terms.budget - needed) else fail BudgetTooSmall { needed }
 
   menus = List.filled_by(sprites.size, i => sprites[i].menu(ladders[i], terms.corner_cost))
@@ -48,6 +71,7 @@ pub fn choose_outlines(sprites: [Sprite], terms: Terms) -> List<Outline> {
   var chosen = List<Outline>()
   for i, sprite in sprites {
     invariant chosen.size == i
+    invariant every j, outline in chosen { outline == ladders[j][shares[j]] }
     invariant chosen.sum(outline => outline.corners.size)
       <= ladders[..i].sum(ladder => ladder[0].corners.size) + shares[..i].sum()
 
@@ -56,9 +80,41 @@ pub fn choose_outlines(sprites: [Sprite], terms: Terms) -> List<Outline> {
     chosen.push(outline)
   }
 
+  proof gain_of_shares(sprites, ladders, menus, shares, chosen, terms)
+  prove every rival: List<Outline> {
+    if keeps_terms(sprites, rival, terms)
+        and are_matched(sprites, ladders, rival, terms.corner_cost) {
+      plan_gain(sprites, rival, terms) <= plan_gain(sprites, chosen, terms)
+    }
+  } by {
+    rungs_fit(sprites, ladders, rival, terms.corner_cost)
+    rungs_gain_no_less(sprites, ladders, menus, rival, terms)
+    prove budget.is_allowed(menus, rungs_for(ladders, rival), spare)
+  }
+
   chosen
 }
 
+// Each sprite has an outline that pays for its corners, and together they fit the budget.
+pub spec fn keeps_terms(sprites: [Sprite], plan: [Outline], terms: Terms) -> Bool {
+  plan.size == sprites.size
+    and plan.sum(outline => outline.corners.size) <= terms.budget
+    and every i, outline in plan { is_no_slower(sprites[i], outline, terms.corner_cost) }
+}
+
+// The sum of appearances × (area saved − cost of extra corners).
+pub spec fn plan_gain(sprites: [Sprite], plan: [Outline], terms: Terms) -> Int {
+  sprite = sprites.last() else return 0
+  outline = plan.last() else return 0
+  plan_gain(sprites[..sprites.size - 1], plan[..plan.size - 1], terms)
+    + sprite.appearances * net_gain(sprite, outline, terms.corner_cost)
+}
+
+pub spec fn net_gain(sprite: Sprite, outline: Outline, corner_cost: Int) -> Int {
+  area_saved(sprite, outline) - 2 * corner_cost * max(outline.corners.size - 4, 0)
+}
+
+// The outline is no slower to draw than the plain rectangle.
 pub spec fn is_no_slower(sprite: Sprite, outline: Outline, corner_cost: Int) -> Bool {
   saved = area_saved(sprite, outline)
   saved >= 0 and saved >= 2 * corner_cost * (outline.corners.size - 4)
@@ -73,6 +129,7 @@ pub spec fn area_saved(sprite: Sprite, outline: Outline) -> Int {
 // doesn't cover them.
 pub fn Sprite.net_saving(self, outline: Outline, corner_cost: Size) -> HalfPixels? {
   claim (result is not none) == is_no_slower(self, outline, corner_cost)
+  claim if result is some(saving) { saving == net_gain(self, outline, corner_cost) }
 
   saved = @plain_area() - outline.area
   extra_corners = max(outline.corners.size - 4, 0)
@@ -90,6 +147,10 @@ fn Sprite.ladder(self, corner_cost: Size) -> Ladder {
       and is_no_slower(self, outline, corner_cost)
   }
 
+  claim every outline in outlines.candidates(@silhouette) {
+    if is_no_slower(self, outline, corner_cost) { is_matched(self, result, outline, corner_cost) }
+  }
+
   found = outlines.candidates(@silhouette)
   var ladder = List<Outline>(), best_saving = 0
   for at, outline in found {
@@ -105,9 +166,12 @@ fn Sprite.ladder(self, corner_cost: Size) -> Ladder {
 
     invariant every i in 0..at {
       if is_no_slower(self, found[i], corner_cost) {
-        ladder.size > 0 and ladder[0].corners.size <= found[i].corners.size
+        is_matched(self, ladder, found[i], corner_cost)
       }
     }
+
+    invariant if ladder.last() is some(top) { best_saving == net_gain(self, top, corner_cost) }
+    invariant every rung in ladder { net_gain(self, rung, corner_cost) <= best_saving }
 
     saving = @net_saving(outline, corner_cost) else continue
     if not ladder.is_empty() {
@@ -123,6 +187,8 @@ fn Sprite.ladder(self, corner_cost: Size) -> Ladder {
 }
 
 fn Sprite.menu(self, ladder: Ladder, corner_cost: Size) -> Menu {
+  claim is_menu_for(self, ladder, result, corner_cost)
+
   ladder.map(outline => {
     @appearances * (@net_saving(outline, corner_cost) else panic("a ladder's outlines all pay"))
   })
