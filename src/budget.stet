@@ -21,12 +21,21 @@ pub spec fn total_gain(menus: [Menu], shares: [Int]) -> Int {
   total_gain(menus[..menus.size - 1], shares[..shares.size - 1]) + (menu.get(taken) else 0)
 }
 
+pub spec fn wastes_none(menus: [Menu], shares: [Int]) -> Bool {
+  shares.size == menus.size and every i, share in shares {
+    0 <= share < menus[i].size and every fewer in 0..share { menus[i][fewer] < menus[i][share] }
+  }
+}
+
 // Returns how many spare corners each sprite gets.
 pub fn share_out(menus: [Menu], spare: Size) -> List<Int> {
   claim is_allowed(menus, result, spare)
   claim every rival: List<Int> {
     if is_allowed(menus, rival, spare) { total_gain(menus, rival) <= total_gain(menus, result) }
   }
+
+  // No sprite would do as well with a smaller share.
+  claim wastes_none(menus, result)
 
   usable = min(spare, menus.sum(menu => menu.size - 1))
   prove every rival: List<Int> {
@@ -41,6 +50,7 @@ pub fn share_out(menus: [Menu], spare: Size) -> List<Int> {
 fn divide(menus: [Menu], spare: Size) -> List<Int> {
   claim is_allowed(menus, result, spare)
   claim total_gain(menus, result) >= best_gain(menus, spare)
+  claim wastes_none(menus, result)
 
   if menus.is_empty() { return [] }
   if menus is [menu] {

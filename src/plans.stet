@@ -36,6 +36,15 @@ pub fn choose_outlines(sprites: [Sprite], terms: Terms) -> List<Outline> {
     }
   }
 
+  // A sprite takes more corners only if that leaves it strictly better off.
+  claim if succeeds {
+    every i, outline in result {
+      every simpler in outlines.candidates(sprites[i].silhouette) {
+        is_worth_more_corners(sprites[i], outline, simpler, terms.corner_cost)
+      }
+    }
+  }
+
   claim if succeeds {
     every i, outline in result {
       every frame: Mask {
@@ -80,6 +89,14 @@ pub fn choose_outlines(sprites: [Sprite], terms: Terms) -> List<Outline> {
     chosen.push(outline)
   }
 
+  prove every i, outline in chosen {
+    every simpler in outlines.candidates(sprites[i].silhouette) {
+      is_worth_more_corners(sprites[i], outline, simpler, terms.corner_cost)
+    }
+  } by {
+    lower_rungs_gain_less(sprites[i], ladders[i], menus[i], shares[i], terms.corner_cost)
+  }
+
   proof gain_of_shares(sprites, ladders, menus, shares, chosen, terms)
   prove every rival: List<Outline> {
     if keeps_terms(sprites, rival, terms)
@@ -112,6 +129,18 @@ pub spec fn plan_gain(sprites: [Sprite], plan: [Outline], terms: Terms) -> Int {
 
 pub spec fn net_gain(sprite: Sprite, outline: Outline, corner_cost: Int) -> Int {
   area_saved(sprite, outline) - 2 * corner_cost * max(outline.corners.size - 4, 0)
+}
+
+pub spec fn is_worth_more_corners(
+  sprite: Sprite,
+  outline: Outline,
+  simpler: Outline,
+  corner_cost: Int,
+) -> Bool {
+  simpler.corners.size >= outline.corners.size
+    or not is_no_slower(sprite, simpler, corner_cost)
+    or sprite.appearances * net_gain(sprite, simpler, corner_cost)
+      < sprite.appearances * net_gain(sprite, outline, corner_cost)
 }
 
 // The outline is no slower to draw than the plain rectangle.

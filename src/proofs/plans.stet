@@ -107,3 +107,20 @@ proof fn gain_of_shares(
     )
   }
 }
+
+proof fn lower_rungs_gain_less(
+  sprite: Sprite,
+  ladder: [Outline],
+  menu: [Int],
+  share: Int,
+  corner_cost: Int,
+) {
+  require is_menu_for(sprite, ladder, menu, corner_cost)
+  require 0 <= share < ladder.size and ladder[share].corners.size <= ladder[0].corners.size + share
+  require every fewer in 0..share { menu[fewer] < menu[share] }
+  claim every simpler: Outline {
+    if is_matched(sprite, ladder, simpler, corner_cost) {
+      is_worth_more_corners(sprite, ladder[share], simpler, corner_cost)
+    }
+  }
+}
