@@ -18,14 +18,43 @@ Manifest is Json
 
 pub data BadInput { file: Text, problem: Text }
 
+// The sprite has the animation's name and appearances, and covers each of its frames as it was
+// read.
+spec fn is_loaded(folder: Path, animation: Animation, sprite: Sprite) -> Bool {
+  sprite.name == animation.name
+    and sprite.appearances == animation.appearances
+    and every file in animation.frames { covers_file(sprite.silhouette, folder, file) }
+}
+
+spec fn covers_file(silhouette: Silhouette, folder: Path, file: Str) -> Bool {
+  any load_mask(from, name) returned frame {
+    from == folder and name == file and silhouette.covers(frame)
+  }
+}
+
 pub fn load_sprites(folder: Path) -> List<Sprite> {
-  path: Path = "{folder}/sprites.json"
-  manifest = json.decode_strict<Manifest>(io.read(path)) catch json.Error(e) {
-    fail bad_manifest("{e}")
+  claim if succeeds {
+    any load_manifest(from) returned manifest {
+      from == folder
+        and result.size == manifest.sprites.size
+        and every i, sprite in result { is_loaded(folder, manifest.sprites[i], sprite) }
+    }
   }
 
+  // No name has two outlines.
+  claim if succeeds {
+    every later, sprite in result {
+      every earlier in 0..later { result[earlier].name != sprite.name }
+    }
+  }
+
+  manifest = load_manifest(folder)
   var sprites = List<Sprite>(), names = Set<Text>()
-  for animation in manifest.sprites {
+  for at, animation in manifest.sprites {
+    invariant sprites.size == at
+    invariant every i, sprite in sprites { is_loaded(folder, manifest.sprites[i], sprite) }
+    invariant every sprite in sprites { names.has(sprite.name) }
+
     Animation { name, frames, appearances } = animation
     if names.has(name) {
       fail bad_manifest("two sprites are named {json.quote(name)}")
@@ -42,14 +71,37 @@ pub fn load_sprites(folder: Path) -> List<Sprite> {
   sprites
 }
 
+fn load_manifest(folder: Path) -> Manifest {
+  claim if succeeds {
+    any io.read(path, _) returned bytes {
+      path == manifest_path(folder) and json.decode_strict<Manifest>(bytes) == result
+    }
+  }
+
+  json.decode_strict<Manifest>(io.read(manifest_path(folder))) catch json.Error(e) {
+    fail bad_manifest("{e}")
+  }
+}
+
+fn manifest_path(folder: Path) -> Path { "{folder}/sprites.json" }
+
 fn bad_manifest(problem: Str) -> BadInput { BadInput { file: "sprites.json", problem } }
 
 // Merges each mask as it's read, so a long animation takes no more memory than a short one.
 fn load_silhouette(folder: Path, frames: Frames) -> Silhouette {
+  claim if succeeds {
+    every file in frames { covers_file(result, folder, file) }
+  }
+
   first = load_mask(folder, frames[0])
   var silhouette = Silhouette.blank(first.width, first.rows.size)
   add_frame(edit silhouette, first, frames[0])
-  for file in frames[1..] { add_frame(edit silhouette, load_mask(folder, file), file) }
+  for at in 1..frames.size {
+    invariant every i in 0..at { covers_file(silhouette, folder, frames[i]) }
+
+    add_frame(edit silhouette, load_mask(folder, frames[at]), frames[at])
+  }
+
   silhouette
 }
 
@@ -64,6 +116,12 @@ fn add_frame(edit silhouette: Silhouette, frame: Mask, file: Str) {
 }
 
 fn load_mask(folder: Path, file: Str) -> Mask {
+  claim if succeeds {
+    any io.read(from, _) returned bytes {
+      folder.inside(file) == from and masks.parse(bytes) == result
+    }
+  }
+
   path = folder.inside(file)
     else fail BadInput { file, problem: "a mask has to be inside the folder" }
   masks.parse(io.read(path)) catch masks.MaskError(e) { fail BadInput { file, problem: "{e}" } }
