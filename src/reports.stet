@@ -1,7 +1,7 @@
 // Works out what the chosen outlines save, and writes that as a table or as JSON.
 import json { Json }
 import unicode
-import ./geometry { HalfPixels }
+import ./geometry { HalfPixels, Point }
 import ./outlines { Outline }
 import ./plans { Sprite, Terms }
 
@@ -39,11 +39,48 @@ pub data Total {
 
 Report is Json
 
+pub spec fn Entry.corners(self) -> [Point] { @outline.map(((x, y)) => Point { x, y }) }
+
+spec fn is_amount(shown: Pixels, half_pixels: Int) -> Bool { 2 * shown.units == 10 * half_pixels }
+
+pub spec fn Entry.describes(self, sprite: Sprite, outline: Outline) -> Bool {
+  @name == sprite.name
+    and @corners() == outline.corners
+    and @width == sprite.silhouette.width
+    and @height == sprite.silhouette.rows.size
+    and @appearances == sprite.appearances
+    and is_amount(@area, geometry.enclosed_area(outline.corners))
+    and is_amount(@saved, plans.area_saved(sprite, outline))
+}
+
+pub spec fn Report.describes(self, sprites: [Sprite], plan: [Outline], terms: Terms) -> Bool {
+  @sprites.size == sprites.size == plan.size
+    and (every i, entry in @sprites { entry.describes(sprites[i], plan[i]) })
+    and @total.budget == terms.budget
+    and @total.corners == plan.sum(outline => outline.corners.size)
+    and is_amount(@total.net_saved, plans.plan_gain(sprites, plan, terms))
+}
+
 pub fn Report.new(sprites: [Sprite], chosen: [Outline], terms: Terms) -> Report {
   require chosen.size == sprites.size
+  claim result.describes(sprites, chosen, terms)
+
+  // The totals add up the entries.
+  claim result.total.saved.units
+    == result.sprites.sum(entry => entry.appearances * entry.saved.units)
+  claim result.total.plain_area.units
+    == result.sprites.sum(entry => entry.appearances * 10 * entry.width * entry.height)
 
   var entries = List<Entry>(), total = Total { budget: terms.budget }
   for i, sprite in sprites {
+    invariant entries.size == i and total.budget == terms.budget
+    invariant every j, entry in entries { entry.describes(sprites[j], chosen[j]) }
+    invariant total.corners == chosen[..i].sum(outline => outline.corners.size)
+    invariant is_amount(total.net_saved, plans.plan_gain(sprites[..i], chosen[..i], terms))
+    invariant total.saved.units == entries.sum(entry => entry.appearances * entry.saved.units)
+    invariant total.plain_area.units
+      == entries.sum(entry => entry.appearances * 10 * entry.width * entry.height)
+
     outline = chosen[i]
     saved = sprite.plain_area() - outline.area
     net_saved = sprite.net_saving(outline, terms.corner_cost) else panic("a chosen outline pays")
@@ -67,7 +104,11 @@ pub fn Report.new(sprites: [Sprite], chosen: [Outline], terms: Terms) -> Report 
   Report { sprites: entries, total }
 }
 
-pub fn Report.as_json(self) -> Text { json.encode(self) + "\n" }
+pub fn Report.as_json(self) -> Text {
+  claim result.ends_with("\n") and json.spells(result.bytes[..result.size - 1], self)
+
+  json.encode(self) + "\n"
+}
 
 pub fn Report.as_table(self) -> Text {
   var rows: List<List<Text>> = [
