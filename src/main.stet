@@ -4,7 +4,8 @@ import io
 import system
 import ./manifest
 import ./plans { Terms }
-import ./reports { Report }
+import ./reports { Entry, Report }
+import ./safety
 
 // Wraps each sprite that FOLDER/sprites.json lists in a polygon with few corners.
 data Options {
@@ -20,7 +21,46 @@ Options is cli.Cli {
   corner_cost as "-c --corner-cost PIXELS"
 }
 
+// Nothing is printed but the help, or one report on the folder and the terms that were given.
+claim never uses Stdout except [cli.read, cli.report, io.write_stdout]
+
+claim before io.write_stdout(output) {
+  not io.write_stdout called and any cli.read<Options>(_, _, _, _, _) returned options {
+    any make_report(folder, terms) returned report {
+      folder == options.folder.path()
+        and terms.budget == options.budget
+        and terms.corner_cost == options.corner_cost
+        and output == if options.json { report.as_json() } else { report.as_table() }
+    }
+  }
+}
+
+// The entry has the animation's name, and its corners are safe for each frame as it was read.
+spec fn wraps(entry: Entry, folder: Path, animation: manifest.Animation) -> Bool {
+  entry.name == animation.name and every file in animation.frames {
+    any manifest.load_mask(from, name) returned frame {
+      from == folder and name == file and safety.is_safe_for(entry.corners(), frame)
+    }
+  }
+}
+
 fn make_report(folder: Path, terms: Terms) -> Report {
+  // No visible pixel is cut off, in any frame that the list names.
+  claim if succeeds {
+    any manifest.load_manifest(from) returned listed {
+      from == folder
+        and result.sprites.size == listed.sprites.size
+        and every i, entry in result.sprites { wraps(entry, folder, listed.sprites[i]) }
+    }
+  }
+
+  // The report is of the plan that was chosen for the folder's sprites, on these terms.
+  claim if succeeds {
+    any manifest.load_sprites(from) returned sprites {
+      from == folder and result.describes(sprites, plans.choose_outlines(sprites, terms), terms)
+    }
+  }
+
   sprites = manifest.load_sprites(folder)
   Report(sprites, plans.choose_outlines(sprites, terms), terms)
 }

@@ -9,7 +9,7 @@ import ./silhouettes { Silhouette }
 data Manifest { sprites: List<Animation> }
 
 // The frames that share one outline.
-data Animation { name: Name, frames: Frames, appearances: Size }
+pub data Animation { name: Name, frames: Frames, appearances: Size }
 
 type Name = Text where not it.is_blank(), "can't be blank"
 type Frames = List<Text> where it.size >= 1, "needs at least one mask"

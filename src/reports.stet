@@ -111,6 +111,13 @@ pub fn Report.as_json(self) -> Text {
 }
 
 pub fn Report.as_table(self) -> Text {
+  // Below the heading, each sprite has a row that starts with its name and ends with its corners.
+  claim any unicode.format_table(rows, _) returned laid_out {
+    result.starts_with(laid_out)
+      and rows.size == @sprites.size + 1
+      and every i, entry in @sprites { is_row_for(entry, rows[i + 1]) }
+  }
+
   var rows: List<List<Text>> = [
     ["sprite", "size", "appearances", "corners", "saved", "", "outline"],
   ]
@@ -120,8 +127,19 @@ pub fn Report.as_table(self) -> Text {
     + @total.summary()
 }
 
+spec fn is_row_for(entry: Entry, cells: [Text]) -> Bool {
+  corners = corner_list(entry.outline)
+  cells.size == 7
+    and cells[0] == entry.name
+    and (cells[6] == corners or cells[6] == corners + " (plain rectangle)")
+}
+
+fn corner_list(outline: [(Int, Int)]) -> Text { outline.map(((x, y)) => "{x},{y}").join(" ") }
+
 fn Entry.cells(self) -> List<Text> {
-  corners = @outline.map(((x, y)) => "{x},{y}").join(" ")
+  claim is_row_for(self, result)
+
+  corners = corner_list(@outline)
   [
     @name,
     "{@width}x{@height}",
