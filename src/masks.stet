@@ -27,18 +27,60 @@ pub MaskError is Shown {
   }
 }
 
+// A pixel is visible just where its line of the drawing has a #.
+spec fn is_drawn_by(mask: Mask, drawing: [u8]) -> Bool {
+  lines = drawing.parts('\n')
+  mask.rows.size == lines.size and every y, line in lines { is_row_drawn_by(mask.rows[y], line) }
+}
+
+spec fn is_row_drawn_by(row: [Bool], line: [u8]) -> Bool {
+  row.size <= line.size and every x, byte in line { (byte == '#') == (x < row.size and row[x]) }
+}
+
+// The file ends with a sample of `depth` bytes for each pixel, which is visible unless they're 0.
+spec fn is_sampled_by(mask: Mask, file: [u8], depth: Int) -> Bool {
+  start = file.size - mask.rows.size * mask.width * depth
+  start >= 0 and every y, row in mask.rows {
+    is_row_sampled_by(row, file, start + y * mask.width * depth, depth)
+  }
+}
+
+spec fn is_row_sampled_by(row: [Bool], file: [u8], start: Int, depth: Int) -> Bool {
+  every x, is_visible in row { is_visible == is_opaque_at(file, start + x * depth, depth) }
+}
+
+spec fn is_opaque_at(file: [u8], at: Int, depth: Int) -> Bool {
+  file.get(at) != 0 or file.get(at + depth - 1) != 0
+}
+
 pub fn parse(bytes: [u8]) -> Mask {
+  claim if succeeds and not bytes.starts_with("P2") and not bytes.starts_with("P5") {
+    is_drawn_by(result, (bytes.strip_prefix("\u{feff}") else bytes).trim_end())
+  }
+
+  claim if succeeds and bytes.starts_with("P5") {
+    is_sampled_by(result, bytes[2..], 1) or is_sampled_by(result, bytes[2..], 2)
+  }
+
   if bytes.strip_prefix("P2") is some(rest) { return parse_pgm(rest, :plain) }
   if bytes.strip_prefix("P5") is some(rest) { return parse_pgm(rest, :raw) }
   parse_drawing(bytes)
 }
 
 fn parse_drawing(bytes: [u8]) -> Mask {
+  claim if succeeds {
+    is_drawn_by(result, (bytes.strip_prefix("\u{feff}") else bytes).trim_end())
+  }
+
   drawing = (bytes.strip_prefix("\u{feff}") else bytes).trim_end()
   if drawing.is_empty() { fail MaskError.no_pixels }
 
   var rows = List<List<Bool>>()
   for line in drawing.split('\n') {
+    invariant rows.size <= drawing.parts('\n').size
+      and _rest.remaining() == drawing.parts('\n')[rows.size..]
+    invariant every y, done in rows { is_row_drawn_by(done, drawing.parts('\n')[y]) }
+
     row = line.trim_end()
     line_number = rows.size + 1
     if not row.all(byte => byte is '#' | '.') { fail MaskError.bad_character(line_number) }
@@ -53,6 +95,10 @@ type Encoding = plain | raw
 
 // Any alpha above zero is visible, however faint.
 fn parse_pgm(after_magic: [u8], encoding: Encoding) -> Mask {
+  claim if succeeds and encoding == :raw {
+    is_sampled_by(result, after_magic, 1) or is_sampled_by(result, after_magic, 2)
+  }
+
   var reader = PgmReader { rest: after_magic }
   width = reader.word().parse_digits(10) else fail MaskError.bad_header
   height = reader.word().parse_digits(10) else fail MaskError.bad_header
@@ -65,11 +111,20 @@ fn parse_pgm(after_magic: [u8], encoding: Encoding) -> Mask {
   _ = reader.byte()
 
   // The rows grow as samples are read, so a header can't ask for more memory than its file fills.
+  spec start = after_magic.size - reader.rest.size
+  spec depth = sample_size(maximum)
+  prove start >= 0 and reader.rest == after_magic[start..]
   var rows = List<List<Bool>>()
-  for _ in 0..height {
-    var row = List<Bool>()
-    for _ in 0..width { row.push(reader.sample(encoding, maximum) > 0) }
-    rows.push(row)
+  for y in 0..height {
+    invariant rows.size == y and every done in rows { done.size == width }
+    invariant if encoding == :raw { reader.is_at(after_magic, start + y * width * depth) }
+    invariant if encoding == :raw {
+      every i, done in rows {
+        is_row_sampled_by(done, after_magic, start + i * width * depth, depth)
+      }
+    }
+
+    rows.push(reader.row(encoding, maximum, width))
   }
 
   if not reader.is_finished(encoding) { fail MaskError.extra_data }
@@ -77,6 +132,36 @@ fn parse_pgm(after_magic: [u8], encoding: Encoding) -> Mask {
 }
 
 type PgmReader { rest: [u8] }
+
+spec fn PgmReader.is_at(self, file: [u8], at: Int) -> Bool {
+  0 <= at <= file.size and @rest == file[at..]
+}
+
+spec fn sample_size(maximum: Int) -> Int {
+  if maximum < 256 { 1 } else { 2 }
+}
+
+fn PgmReader.row(edit self, encoding: Encoding, maximum: Int, width: Int) -> List<Bool> {
+  require width >= 0
+  claim if succeeds { result.size == width }
+  claim if succeeds and encoding == :raw {
+    @is_at(old @rest, width * sample_size(maximum))
+      and is_row_sampled_by(result, old @rest, 0, sample_size(maximum))
+  }
+
+  var row = List<Bool>()
+  for x in 0..width {
+    invariant row.size == x
+    invariant if encoding == :raw {
+      @is_at(old @rest, x * sample_size(maximum))
+        and is_row_sampled_by(row, old @rest, 0, sample_size(maximum))
+    }
+
+    row.push(@sample(encoding, maximum) > 0)
+  }
+
+  row
+}
 
 fn PgmReader.byte(edit self) -> Int {
   first = @rest.first() else fail MaskError.cut_short
@@ -96,7 +181,11 @@ fn PgmReader.skip_comment(edit self) {
 
 // Returns the next word that isn't in a comment. It's empty at the end of the file.
 fn PgmReader.word(edit self) -> [u8] {
+  claim @is_at(old @rest, old @rest.size - @rest.size)
+
   while @rest.first() is some(first) and (first.is_space() or first == '#') {
+    invariant @is_at(old @rest, old @rest.size - @rest.size)
+
     @skip_comment()
     @rest = @rest.trim_start()
   }

@@ -17,20 +17,34 @@ test "a damaged mask is refused" {
   expect parse(each("", "\n", "P2 0 4 255\n")) fails :no_pixels
   expect parse("##\n#x") fails :bad_character(2)
   expect parse(each("##\n#", "##\n\n##", "\n##")) fails :uneven_row(2)
-  expect parse(each("P2", "P2 1 -1 9 0", "P2 1 1 0 0", "P5 1 1 65536 ab")) fails :bad_header
+  expect parse(
+    each("P2", "P2 1 1 x 0", "P2 1 -1 9 0", "P2 1 1 0 0", "P5 1 1 65536 ab")
+  ) fails :bad_header
   expect parse(each("P2 1 1 9 10", "P2 1 1 9 x", "P5 1 1 9 x")) fails :bad_sample
+  expect parse(concat(["P5 1 1 256 ", [1, 1]])) fails :bad_sample
   expect parse(each("P2 2 1 9 1", "P5 9999999999999 9999999999999 255 x")) fails :cut_short
   expect parse(each("P2 1 1 9 0 P2 1 1 9 1", "P5 1 1 255\r\n ")) fails :extra_data
 }
 
-test "every format gives the same mask" (alpha: [[u8; 4]; 3]) {
-  expected = Mask { width: 4, rows: alpha.map(row => row.map(value => value > 0)) }
-  var drawing = "", plain = "P2 4 3 255\n", raw = copy "P5 4 3 255\n".bytes
-  for row in alpha {
+type Side = Int where 1 <= it <= 5
+type Maximum = Int where 1 <= it <= 65535
+
+test "every format gives the same mask" (
+  alpha: [[u16; 5]; 5],
+  width: Side,
+  height: Side,
+  any_maximum: Maximum,
+) {
+  maximum = each(any_maximum, 1, 255, 256, 65535)
+  samples = alpha[..height].map(row => row[..width].map(value => min(Int(value), maximum)))
+  expected = Mask { width, rows: samples.map(row => row.map(value => value > 0)) }
+  header = "{width} {height} {maximum}\n"
+  var drawing = "", plain = "P2 {header}", raw = concat(["P5 ", header])
+  for row in samples {
     for value in row {
       drawing.push(if value == 0 { '.' } else { '#' })
       plain.add("{value} ")
-      raw.push(value)
+      if maximum <= 255 { raw.push(u8(value)) } else { raw.put_be16(u16(value)) }
     }
 
     drawing.push('\n')
