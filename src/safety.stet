@@ -55,6 +55,37 @@ spec fn faces_pixel(a: Point, b: Point, x: Int, y: Int) -> Bool {
     and side(a, b, x + 1, y + 1) >= 0
 }
 
+// Measured in `parts` of a pixel, this is `part` of the way from one coordinate to the other.
+spec fn along(from: Int, to: Int, part: Int, parts: Int) -> Int {
+  from * parts + (to - from) * part
+}
+
+// A point on one edge is never on another. An edge counts its first corner and not its last, so
+// that's even true of neighbors. Edges on the grid could only meet at fractions such as these.
+pub proof fn never_crosses_itself(corners: [Point], i: Int, j: Int, s: Int, t: Int, parts: Int) {
+  require is_convex(corners)
+  require 0 <= i < corners.size and 0 <= j < corners.size and i != j
+  require 0 <= s < parts and 0 <= t < parts
+
+  spec a = corners[i]
+  spec b = corners[next(i, corners.size)]
+  spec c = corners[j]
+  spec d = corners[next(j, corners.size)]
+  claim along(a.x, b.x, s, parts) != along(c.x, d.x, t, parts)
+    or along(a.y, b.y, s, parts) != along(c.y, d.y, t, parts)
+
+  prove faces_other_corners(corners, i) and faces_other_corners(corners, j)
+  meeting_is_on_line(a, b, c, d, s, t, parts)
+  meeting_is_on_line(c, d, a, b, t, s, parts)
+}
+
+proof fn meeting_is_on_line(a: Point, b: Point, c: Point, d: Point, s: Int, t: Int, parts: Int) {
+  claim if along(a.x, b.x, s, parts) == along(c.x, d.x, t, parts)
+      and along(a.y, b.y, s, parts) == along(c.y, d.y, t, parts) {
+    (parts - t) * side(a, b, c.x, c.y) + t * side(a, b, d.x, d.y) == 0
+  }
+}
+
 pub fn is_safe(corners: [Point], silhouette: Silhouette) -> Bool {
   claim every frame: Mask {
     if result and silhouette.covers(frame) { is_safe_for(corners, frame) }
