@@ -12,7 +12,9 @@ pub fn merged(frames: [Mask]) -> Silhouette {
 }
 
 // Takes a drawing whose rows are separated by spaces.
-pub fn drawn(rows: Str) -> Silhouette { merged([masks.parse(rows.replace(" ", "\n"))]) }
+pub fn drawn_mask(rows: Str) -> Mask { masks.parse(rows.replace(" ", "\n")) }
+
+pub fn drawn(rows: Str) -> Silhouette { merged([drawn_mask(rows)]) }
 
 pub const small_size = 12
 pub type SmallCoordinate = Int where 0 <= it < small_size

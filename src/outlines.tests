@@ -1,4 +1,6 @@
 import ./helpers { Pixels, disc, drawn, merged, points, small_mask }
+import ./ideal
+import ./masks { Mask }
 import ./safety
 
 test "a full or a blank sprite has only its rectangle" {
@@ -38,4 +40,63 @@ test "every candidate is safe, has the area that was tracked, and beats the one 
       expect outline.corners.size > found[i - 1].corners.size and outline.area < found[i - 1].area
     }
   }
+}
+
+// How the search compares with the smallest outlines possible, for one limit on corners.
+data Looseness {
+  possible: Int = 0,  // how many shapes have such an outline
+  missed: Int = 0,    // how many of those got none
+  excess: Int = 0,    // the half pixels that the rest could have done without
+  worst: Int = 0,     // the largest excess, in thousandths of the smallest outline
+}
+
+// Returns the looseness for each limit on corners, up to `most`.
+fn looseness(shapes: [Mask], most: Size) -> List<Looseness> {
+  var by_limit = List.filled(most + 1, Looseness {})
+  for shape in shapes {
+    found = candidates(merged([shape]))
+    for limit, possible in ideal.smallest_areas(shape, most) {
+      best = found.last_where(outline => outline.corners.size <= limit)
+      if best is some(outline) { expect possible is some(area) and area <= outline.area }
+
+      smallest = possible else continue
+      edit tally = by_limit[limit]
+      tally.possible += 1
+      if best is some(outline) {
+        tally.excess += outline.area - smallest
+        tally.worst = max(tally.worst, (outline.area - smallest) * 1000 / smallest)
+      } else {
+        tally.missed += 1
+      }
+    }
+  }
+
+  by_limit
+}
+
+// The limits in these two tests are what the search does today. Lower them when it gets better.
+test "scattered pixels get outlines that are close to the smallest possible" {
+  found = looseness(ideal.scatters(200), 8)[3..]
+  limits = [
+    Looseness { possible: 58, missed: 38, excess: 21, worst: 296 },
+    Looseness { possible: 200, excess: 180, worst: 500 },
+    Looseness { possible: 200, excess: 23, worst: 108 },
+    Looseness { possible: 200, excess: 6, worst: 28 },
+    Looseness { possible: 200, excess: 2, worst: 21 },
+    Looseness { possible: 200 },
+  ]
+
+  for i, limit in limits {
+    expect found[i].possible == limit.possible and found[i].missed <= limit.missed
+    expect found[i].excess <= limit.excess and found[i].worst <= limit.worst
+  }
+}
+
+test "ellipses get outlines that are close to the smallest possible" {
+  shapes = ideal.ellipses()
+  expect shapes.all(shape => merged([shape]).hull().size > beam_corners)
+
+  found = looseness(shapes, 24)[4..]
+  expect found.all(each => each.possible == shapes.size and each.missed == 0 and each.worst <= 5)
+  expect found.sum(each => each.excess) <= 32
 }

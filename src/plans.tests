@@ -1,4 +1,5 @@
 import ./geometry { Point }
+import ./ideal
 import ./helpers { Pixels, disc, drawn, merged, points, small_mask, small_size }
 
 fn sprite_of(silhouette: Silhouette, appearances: Size = 1) -> Sprite {
@@ -134,4 +135,44 @@ test "no other pair of candidates within the budget is quicker to draw" (
   } else {
     expect choose_outlines([a, b], terms) fails BudgetTooSmall { .. }
   }
+}
+
+// The most that any outlines could gain, in half pixels. It adds one shape at a time to a table of
+// the best gain from exactly each number of corners.
+fn ideal_gain(shapes: [Mask], appearances: [Size], terms: Terms) -> Int {
+  var gains = Map.of_pairs([(0, 0)])
+  for i, shape in shapes {
+    var next = Map<Int, Int>()
+    for corners, possible in ideal.smallest_areas(shape, 24) {
+      area = possible else continue
+      gain = 2 * shape.width * shape.rows.size - area - 2 * terms.corner_cost * max(corners - 4, 0)
+      for used, before in gains {
+        if used + corners > terms.budget { continue }
+        total = before + appearances[i] * gain
+        next[used + corners] = max(total, next.get(used + corners) else total)
+      }
+    }
+
+    gains = next
+  }
+
+  gains.values().max() else panic("the budget fits every rectangle")
+}
+
+// The shortfalls are today's, of about 14,000 half pixels. Lower them when the search gets better.
+test "a plan gains nearly as much as any outlines could" {
+  (corners, corner_cost, shortfall) = each((88, 0, 586), (110, 3, 6), (150, 1, 0))
+  shapes = ideal.scatters(20) + ideal.ellipses()[..2]
+  appearances = List.filled_by(shapes.size, i => Size(1 + i * 7 % 10))
+  sprites = List.filled_by(shapes.size, i => sprite_of(merged([shapes[i]]), appearances[i]))
+  terms = Terms { budget: corners, corner_cost }
+
+  var gain = 0
+  for i, outline in choose_outlines(sprites, terms) {
+    plain = Outline(sprites[i].silhouette.rectangle().corners())
+    gain += drawing_time(sprites[i], plain, corner_cost)
+      - drawing_time(sprites[i], outline, corner_cost)
+  }
+
+  expect 0 <= ideal_gain(shapes, appearances, terms) - gain <= shortfall
 }

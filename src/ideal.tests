@@ -1,0 +1,103 @@
+// A slow model of the smallest outlines possible, and shapes to try it on. It shares no code with
+// the search.
+import random
+import ./helpers { drawn_mask }
+import ./masks { Mask }
+
+data Edge { from: Size, to: Size, shoelace: Int }
+
+// The least area, in half pixels, for each number of corners up to `most`. It's none where no
+// outline has so few. It tries every loop of edges between whole-number points that each have all
+// the visible pixels on their inner side. Those include every convex outline.
+pub fn smallest_areas(mask: Mask, most: Size) -> List<Int?> {
+  visible = pixel_corners(mask)
+  var grid = List<(Int, Int)>()
+  for y in 0..=mask.rows.size {
+    for x in 0..=mask.width { grid.push((x, y)) }
+  }
+
+  var edges = List<Edge>()
+  for from, (ax, ay) in grid {
+    for to, (bx, by) in grid {
+      if from != to and visible.all(((x, y)) => (bx - ax) * (y - ay) >= (by - ay) * (x - ax)) {
+        edges.push(Edge { from, to, shoelace: ax * by - bx * ay })
+      }
+    }
+  }
+
+  unreached: Int? = none
+  var smallest = List.filled(most + 1, unreached)
+  for start, (_, y) in grid {
+    if y > visible[0].1 { break }  // Some corner is at least as high as the first visible pixel.
+
+    var paths = List.filled(grid.size, unreached)
+    paths[start] = 0
+    for count in 1..=most {
+      var longer = List.filled(grid.size, unreached)
+      for edge in edges {
+        so_far = paths[edge.from] else continue
+        longer[edge.to] = least(longer[edge.to], so_far + edge.shoelace)
+      }
+
+      paths = longer
+      smallest[count] = least(smallest[count], least(smallest[count - 1], paths[start]))
+    }
+  }
+
+  smallest
+}
+
+fn least(a: Int?, b: Int?) -> Int? {
+  if a is some(x) and b is some(y) { min(x, y) } else { a else b }
+}
+
+// The corners of each row's first and last visible pixels, from the top down.
+fn pixel_corners(mask: Mask) -> List<(Int, Int)> {
+  var corners = List<(Int, Int)>()
+  for y, row in mask.rows {
+    for x in [row.find_where(pixel => pixel), row.find_last_where(pixel => pixel)] {
+      if x is some(left) {
+        corners += [(left, y), (left + 1, y), (left, y + 1), (left + 1, y + 1)]
+      }
+    }
+  }
+
+  corners
+}
+
+test "the model finds the outlines that can be seen by eye" {
+  expect smallest_areas(drawn_mask("### ##. #.."), 6) == [none, none, none, none, 18, 14, 14]
+
+  // A triangle around a square is at least twice as large.
+  expect smallest_areas(drawn_mask("... .#. ..."), 4) == [none, none, none, 4, 2]
+}
+
+// The same shapes every time: a few scattered pixels in a rectangle of up to 12x12.
+pub fn scatters(count: Size) -> List<Mask> {
+  var rng = random.new(1), shapes = List<Mask>()
+  for _ in 0..count {
+    width = rng.between(5, 12)
+    var rows = List.filled(rng.between(5, 12), List.filled(width, false))
+    for _ in 0..rng.between(1, 9) {
+      y = rng.below(rows.size)
+      rows[y][rng.below(width)] = true
+    }
+
+    shapes.push(Mask { width, rows })
+  }
+
+  shapes
+}
+
+// Slanted ellipses, whose hulls have more corners than the search's beam starts at.
+pub fn ellipses() -> List<Mask> {
+  [(32, 32, 0), (36, 28, 3), (27, 38, -4), (40, 30, 7)].map(((width, height, slant)) => {
+    rows = List.filled_by(height, y => List.filled_by(width, x => {
+      across = (2 * x + 1 - width) * height
+      down = (2 * y + 1 - height) * width
+      across * across + slant * across * down / 10 + down * down <= (width * height).pow(2) * 9 / 10
+    }))
+
+    Mask { width, rows }
+  })
+}
