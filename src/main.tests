@@ -1,5 +1,8 @@
 // These tests run the real main on a simulated machine.
 import server/scenarios { CommandResult, run_command, write_file }
+import ./geometry { Point }
+import ./helpers { Pixels, small_size }
+import ./polygons { crosses_itself, holds_pixel, shoelace }
 
 const sample =
   `{"sprites": [{"name": "flag", "appearances": 3, "frames": ["a.txt", "b.pgm", "c.pgm"]}]}`
@@ -93,5 +96,74 @@ test "the list is checked as a whole" with scenarios {
     expect run_with_sprites(["a", "b"], 1 << 55)
       == refusal(2, "sprites.json: too many appearances to count their pixels")
     expect run_with_sprites([], 1).stdout.contains("Corners used: 0 of 99")
+  })
+}
+
+type Side = Int where 1 <= it <= small_size
+type Few = Int where 0 <= it <= 8
+type Frames = List<Pixels> where 1 <= it.size <= 4
+
+// A pixel that's past the edge wraps around.
+data Artwork { width: Side, height: Side, frames: Frames, appearances: Few }
+
+// Returns the sprite's entry for the list.
+fn write_frames(name: Str, artwork: Artwork) -> Text {
+  var files = List<Text>()
+  for i, pixels in artwork.frames {
+    var rows = List.filled(artwork.height, List.filled(artwork.width, u8('.')))
+    for pixel in pixels {
+      rows[pixel.y % artwork.height][pixel.x % artwork.width] = '#'
+    }
+
+    write_file("art/{name}-{i}.txt", rows.join("\n"))
+    files.push("\"{name}-{i}.txt\"")
+  }
+
+  frames = files.join(",")
+  "\{\"name\": \"{name}\", \"appearances\": {artwork.appearances}, \"frames\": [{frames}]}"
+}
+
+// Reads the words such as 3,4 in a row of the table.
+fn printed_corners(row: Str) -> List<Point> {
+  row.words().filter_map(word => {
+    (x, y) = word.cut(',')
+    Point { x: try x.to_int(), y: try (try y).to_int() }
+  })
+}
+
+test "the corners in each row of the table keep the spec's rules for that row's name" (
+  artworks: [Artwork; 3],
+  spare: Few,
+  corner_cost: Few,
+) with scenarios {
+  with_tool(() => {
+    names = ["wolf", "ant", "moth"]
+    var entries = List<Text>()
+    for i, artwork in artworks { entries.push(write_frames(names[i], artwork)) }
+    write_file("art/sprites.json", `{"sprites": [` + entries.join(",") + "]}")
+
+    ended = run_command("art -b {12 + spare} -c {corner_cost}")
+    expect ended.exit_code == 0
+
+    var used = 0
+    for i, artwork in artworks {
+      Artwork { width, height, frames, .. } = artwork
+      row = ended.stdout.lines()[i + 1]
+      corners = printed_corners(row)
+      expect row.starts_with("{names[i]} ")
+      expect not crosses_itself(corners)
+      expect corners.all(corner => 0 <= corner.x <= width and 0 <= corner.y <= height)
+      for pixels in frames {
+        expect pixels.all(pixel => holds_pixel(corners, pixel.x % width, pixel.y % height))
+      }
+
+      saved = 2 * width * height - shoelace(corners)
+      expect saved >= 2 * corner_cost * max(corners.size - 4, 0)
+      expect row.words().get(4) == "{saved / 2}.{saved % 2 * 5}"
+      expect row.ends_with("(plain rectangle)") == (saved == 0)
+      used += corners.size
+    }
+
+    expect used <= 12 + spare and ended.stdout.contains("Corners used: {used} of {12 + spare}\n")
   })
 }

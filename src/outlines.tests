@@ -42,6 +42,37 @@ test "every candidate is safe, has the area that was tracked, and beats the one 
   }
 }
 
+// An unsafe outline would stop the program, and nothing proves that the search never finds one.
+test "every shape of 4x4 pixels gets only safe outlines, and has its blank margin trimmed" {
+  var rows: List<List<Bool>> = [List.filled(4, false)]
+  for left in 0..4 {
+    for last in left..4 { rows.push(List.filled_by(4, x => x == left or x == last)) }
+  }
+
+  // What's between the ends of a row doesn't matter. Shape 0 is blank.
+  for number in 1..rows.size.pow(4) {
+    mask = Mask {
+      width: 4,
+      rows: List.filled_by(4, y => rows[number / rows.size.pow(y) % rows.size]),
+    }
+
+    silhouette = merged([mask])
+    found = candidates(silhouette)
+    expect found.all(outline => safety.is_safe(outline.corners, silhouette))
+
+    columns = List.filled_by(4, x => mask.rows.any(row => row[x]))
+    trimmed = 2 * extent(columns) * extent(mask.rows.map(row => row.has(true)))
+    expect found.any(outline => outline.corners.size <= 4 and outline.area <= trimmed)
+  }
+}
+
+// The distance from the first that's visible to the end of the last.
+fn extent(visible: [Bool]) -> Int {
+  (some(first), some(last)) =
+    (visible.find(true), visible.find_last_where(each => each)) else return 0
+  last + 1 - first
+}
+
 // How the search compares with the smallest outlines possible, for one limit on corners.
 data Looseness {
   possible: Int = 0,  // how many shapes have such an outline

@@ -1,5 +1,5 @@
-import ./geometry { Point }
 import ./ideal
+import ./polygons { crosses_itself, holds_pixel, shoelace }
 import ./helpers { Pixels, disc, drawn, merged, points, small_mask, small_size }
 
 fn sprite_of(silhouette: Silhouette, appearances: Size = 1) -> Sprite {
@@ -39,46 +39,6 @@ test "a budget has to cover every sprite's simplest outline" {
   expect corner_counts([], 0, 0) == []
 }
 
-// The rest tests the spec's rules in other terms than the code's, without assuming convexity.
-
-fn shoelace(corners: [Point]) -> Int {
-  var total = 0
-  for i, a in corners {
-    b = corners[(i + 1) % corners.size]
-    total += a.x * b.y - b.x * a.y
-  }
-
-  total
-}
-
-// Counts the edges that a ray from the point crosses.
-fn surrounds(corners: [Point], x: F64, y: F64) -> Bool {
-  var is_inside = false
-  for i, a in corners {
-    b = corners[(i + 1) % corners.size]
-    if (F64(a.y) < y) == (F64(b.y) < y) { continue }
-    crossing = F64(a.x) + (y - F64(a.y)) * F64(b.x - a.x) / F64(b.y - a.y)
-    if crossing > x { is_inside = not is_inside }
-  }
-
-  is_inside
-}
-
-fn crosses_itself(corners: [Point]) -> Bool {
-  for i, a in corners {
-    b = corners[(i + 1) % corners.size]
-    for j, c in corners {
-      d = corners[(j + 1) % corners.size]
-      if shoelace([a, b, c]) * shoelace([a, b, d]) < 0
-          and shoelace([c, d, a]) * shoelace([c, d, b]) < 0 {
-        return true
-      }
-    }
-  }
-
-  false
-}
-
 type Few = Int where 0 <= it <= 8
 data Animation { frames: [Pixels; 2], appearances: Few }
 
@@ -100,9 +60,7 @@ test "every plan keeps the spec's rules" (
     expect corners.all(corner => 0 <= corner.x <= small_size and 0 <= corner.y <= small_size)
     expect 2 * small_size * small_size - shoelace(corners) >= 2 * corner_cost * (corners.size - 4)
     for pixel in animation.frames[0] + animation.frames[1] {
-      for (dx, dy) in [(0.001, 0.001), (0.999, 0.001), (0.001, 0.999), (0.999, 0.999)] {
-        expect surrounds(corners, F64(pixel.x) + dx, F64(pixel.y) + dy)
-      }
+      expect holds_pixel(corners, pixel.x, pixel.y)
     }
   }
 }
