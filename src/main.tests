@@ -63,14 +63,17 @@ test "both numbers are needed, and neither may be negative" with scenarios {
   with_tool(() => { expect run_command("art {options}").exit_code == 2 })
 }
 
-table Mistake  | right: Str                  | wrong: Str      | message: Str {
-  missing_mask | "b.pgm"                     | "x.pgm"         | "art/x.pgm: no such file or folder"
-  outside      | "b.pgm"                     | "../secret.txt" | "../secret.txt: a mask has to be inside the folder"
-  other_size   | "b.pgm"                     | "small.txt"     | "small.txt: it's 2x1, but its sprite's first frame is 4x4"
-  not_a_mask   | "b.pgm"                     | "sprites.json"  | "sprites.json: line 1: expected a PGM image, or rows of # and ."
-  blank_name   | "flag"                      | " "             | `sprites.json: "sprites[0].name": can't be blank`
-  no_frames    | `"a.txt", "b.pgm", "c.pgm"` | ""              | `sprites.json: "sprites[0].frames": needs at least one mask`
-  negative     | "3"                         | "-3"            | `sprites.json: "sprites[0].appearances": must be at least 0, and not too large`
+table Mistake  | right: Str                  | wrong: Str                    | message: Str {
+  missing_mask | "b.pgm"                     | "x.pgm"                       | "art/x.pgm: no such file or folder"
+  outside      | "b.pgm"                     | "../secret.txt"               | "../secret.txt: a mask has to be inside the folder"
+  other_size   | "b.pgm"                     | "small.txt"                   | "small.txt: it's 2x1, but its sprite's first frame is 4x4"
+  not_a_mask   | "b.pgm"                     | "sprites.json"                | "sprites.json: line 1: expected a PGM image, or rows of # and ."
+  absolute     | "b.pgm"                     | "/secret.txt"                 | "/secret.txt: a mask has to be inside the folder"
+  misspelled   | `"name"`                    | `"frame": "x", "name"`        | `sprites.json: "sprites[0]": line 1: frame isn't allowed here. Did you mean frames?`
+  two_lists    | `"name"`                    | `"frames": ["a.txt"], "name"` | `sprites.json: "sprites[0].frames": appears twice`
+  blank_name   | "flag"                      | " "                           | `sprites.json: "sprites[0].name": can't be blank`
+  no_frames    | `"a.txt", "b.pgm", "c.pgm"` | ""                            | `sprites.json: "sprites[0].frames": needs at least one mask`
+  negative     | "3"                         | "-3"                          | `sprites.json: "sprites[0].appearances": must be at least 0, and not too large`
 }
 
 test "a mistake in the list is explained" with scenarios {
@@ -78,6 +81,31 @@ test "a mistake in the list is explained" with scenarios {
   with_tool(() => {
     write_file("art/sprites.json", sample.replace(mistake.right, mistake.wrong))
     expect run_command("art -b 9 -c 1") == refusal(2, mistake.message)
+  })
+}
+
+table Damage | mask: Str               | message: Str {
+  empty      | ""                      | "the mask has no pixels"
+  uneven     | "##\n#"                 | "line 2 isn't as long as line 1"
+  bad_header | "P2 4"                  | "the PGM header needs a width, a height and a maximum from 1 to 65535"
+  bad_sample | "P2 1 1 1 2"            | "a pixel isn't a number from 0 to the header's maximum"
+  cut_short  | "P2 4 4 1 0"            | "the image has fewer pixels than its header says"
+  two_frames | "P2 1 1 1 0 P2 1 1 1 1" | "there's more after the last pixel, and a file holds just one frame"
+}
+
+test "a damaged frame is never skipped, wherever it comes in the animation" with scenarios {
+  damage = each(Damage.all)
+  file = each("a.txt", "b.pgm", "c.pgm")
+  with_tool(() => {
+    write_file("art/{file}", damage.mask)
+    expect run_command("art -b 9 -c 1") == refusal(2, "{file}: {damage.message}")
+  })
+}
+
+test "a blank sprite keeps its plain rectangle" with scenarios {
+  with_tool(() => {
+    for file in ["a.txt", "b.pgm", "c.pgm"] { write_file("art/{file}", "...\n...") }
+    expect run_command("art -b 9 -c 0").stdout.contains("  0,0 3,0 3,2 0,2 (plain rectangle)\n")
   })
 }
 

@@ -28,6 +28,11 @@ test "corners go to the sprite that appears more often, or that has more to save
   expect corner_counts([sprite_of(disc(64), 1), sprite_of(disc(32), 2)], 12, 1) == [8, 4]
 }
 
+test "of two sprites that would gain the same, the later one gets the corner" {
+  ramp = sprite_of(drawn("#### ###. ##.. #..."))
+  expect corner_counts([ramp, ramp], 9, 1) == [4, 5]
+}
+
 test "a sprite that never appears gets no spare corners" {
   expect corner_counts([sprite_of(disc(32), 0)], 99, 0) == [4]
 }

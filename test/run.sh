@@ -31,5 +31,16 @@ expect_text err 'need 4 corners'
 expect_exit 2 "$PROGRAM" missing --budget 8 --corner-cost 1
 expect_text err 'no such file or folder'
 
+if [ -w /dev/full ]; then
+  expect_exit 3 sh -c '"$0" art --budget 8 --corner-cost 1 > /dev/full' "$PROGRAM"
+  expect_text err 'the output is incomplete'
+fi
+
+# A link can't lead to a mask outside the folder.
+mv art/ramp/1.txt outside.txt
+ln -s ../../outside.txt art/ramp/1.txt
+expect_exit 2 "$PROGRAM" art --budget 8 --corner-cost 1
+expect_text err 'access is denied'
+
 expect_exit 0 "$PROGRAM" --help
 expect_text out usage
