@@ -53,7 +53,6 @@ pub fn load_sprites(folder: Path) -> List<Sprite> {
   for at, animation in manifest.sprites {
     invariant sprites.size == at
     invariant every i, sprite in sprites { is_loaded(folder, manifest.sprites[i], sprite) }
-    invariant every sprite in sprites { names.has(sprite.name) }
 
     Animation { name, frames, appearances } = animation
     if names.has(name) {
@@ -96,12 +95,7 @@ fn load_silhouette(folder: Path, frames: Frames) -> Silhouette {
   first = load_mask(folder, frames[0])
   var silhouette = Silhouette.blank(first.width, first.rows.size)
   add_frame(edit silhouette, first, frames[0])
-  for at in 1..frames.size {
-    invariant every i in 0..at { covers_file(silhouette, folder, frames[i]) }
-
-    add_frame(edit silhouette, load_mask(folder, frames[at]), frames[at])
-  }
-
+  for file in frames[1..] { add_frame(edit silhouette, load_mask(folder, file), file) }
   silhouette
 }
 

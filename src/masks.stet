@@ -152,10 +152,6 @@ fn PgmReader.row(edit self, encoding: Encoding, maximum: Int, width: Int) -> Lis
   var row = List<Bool>()
   for x in 0..width {
     invariant row.size == x
-    invariant if encoding == :raw {
-      @is_at(old @rest, x * sample_size(maximum))
-        and is_row_sampled_by(row, old @rest, 0, sample_size(maximum))
-    }
 
     row.push(@sample(encoding, maximum) > 0)
   }

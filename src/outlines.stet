@@ -44,6 +44,8 @@ pub fn candidates(silhouette: Silhouette) -> List<Outline> {
   if hull.is_empty() { return [Outline(bounds.corners())] }
 
   var search = Search { bounds }
+
+  // The bounding box is never larger, but with the plain rectangle here that needs no proof.
   search.record(Outline(bounds.corners()))
   search.record(Outline(geometry.bounding_box(hull).corners()))
 
@@ -114,7 +116,6 @@ fn Search.improving_outlines(self) -> List<Outline> {
   found = @smallest_by_corners.values().sorted_by(outline => outline.corners.size)
   var improving = List<Outline>()
   for at, outline in found {
-    invariant is_improving(improving)
     invariant every kept in improving {
       every i in at..found.size { kept.corners.size < found[i].corners.size }
     }

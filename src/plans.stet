@@ -45,6 +45,7 @@ pub fn choose_outlines(sprites: [Sprite], terms: Terms) -> List<Outline> {
     }
   }
 
+  // Each outline is safe to draw with, in every frame that was merged into its sprite.
   claim if succeeds {
     every i, outline in result {
       every frame: Mask {
@@ -183,16 +184,13 @@ fn Sprite.ladder(self, corner_cost: Size) -> Ladder {
   found = outlines.candidates(@silhouette)
   var ladder = List<Outline>(), best_saving = 0
   for at, outline in found {
-    invariant every spare, rung in ladder {
-      rung.corners.size <= ladder[0].corners.size + spare and is_no_slower(self, rung, corner_cost)
-    }
-
     invariant if ladder.size > 0 {
       every i in at..found.size {
         ladder[0].corners.size + ladder.size <= found[i].corners.size
       }
     }
 
+    // Each outline so far that pays has a rung that's as good, for no more corners.
     invariant every i in 0..at {
       if is_no_slower(self, found[i], corner_cost) {
         is_matched(self, ladder, found[i], corner_cost)
@@ -200,7 +198,6 @@ fn Sprite.ladder(self, corner_cost: Size) -> Ladder {
     }
 
     invariant if ladder.last() is some(top) { best_saving == net_gain(self, top, corner_cost) }
-    invariant every rung in ladder { net_gain(self, rung, corner_cost) <= best_saving }
 
     saving = @net_saving(outline, corner_cost) else continue
     if not ladder.is_empty() {

@@ -74,12 +74,7 @@ pub fn Report.new(sprites: [Sprite], chosen: [Outline], terms: Terms) -> Report 
   var entries = List<Entry>(), total = Total { budget: terms.budget }
   for i, sprite in sprites {
     invariant entries.size == i and total.budget == terms.budget
-    invariant every j, entry in entries { entry.describes(sprites[j], chosen[j]) }
-    invariant total.corners == chosen[..i].sum(outline => outline.corners.size)
     invariant is_amount(total.net_saved, plans.plan_gain(sprites[..i], chosen[..i], terms))
-    invariant total.saved.units == entries.sum(entry => entry.appearances * entry.saved.units)
-    invariant total.plain_area.units
-      == entries.sum(entry => entry.appearances * 10 * entry.width * entry.height)
 
     outline = chosen[i]
     saved = sprite.plain_area() - outline.area

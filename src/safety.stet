@@ -74,6 +74,7 @@ pub proof fn never_crosses_itself(corners: [Point], i: Int, j: Int, s: Int, t: I
   claim along(a.x, b.x, s, parts) != along(c.x, d.x, t, parts)
     or along(a.y, b.y, s, parts) != along(c.y, d.y, t, parts)
 
+  // A shared point would be on both edges' lines, but only an edge's own ends are on its line.
   prove faces_other_corners(corners, i) and faces_other_corners(corners, j)
   meeting_is_on_line(a, b, c, d, s, t, parts)
   meeting_is_on_line(c, d, a, b, t, s, parts)
