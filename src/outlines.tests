@@ -1,4 +1,4 @@
-import ./helpers { Pixels, disc, drawn, merged, points, small_mask }
+import ./helpers { Pixel, Pixels, disc, drawn, merged, points, small_mask }
 import ./ideal
 import ./masks { Mask }
 import ./safety
@@ -59,11 +59,24 @@ test "every shape of 4x4 pixels gets only safe outlines, and has its blank margi
     silhouette = merged([mask])
     found = candidates(silhouette)
     expect found.all(outline => safety.is_safe(outline.corners, silhouette))
-
-    columns = List.filled_by(4, x => mask.rows.any(row => row[x]))
-    trimmed = 2 * extent(columns) * extent(mask.rows.map(row => row.has(true)))
-    expect found.any(outline => outline.corners.size <= 4 and outline.area <= trimmed)
+    expect trims_margin(found, mask)
   }
+}
+
+test "a blank margin is trimmed" (pixels: Pixels) {
+  mask = small_mask(pixels)
+  expect trims_margin(candidates(merged([mask])), mask)
+}
+
+test "a blank margin is trimmed even where no removal leads to so small an outline" {
+  mask = small_mask([(10, 3), (5, 7), (1, 10), (0, 2)].map(((x, y)) => Pixel { x, y }))
+  expect trims_margin(candidates(merged([mask])), mask)
+}
+
+fn trims_margin(found: [Outline], mask: Mask) -> Bool {
+  columns = List.filled_by(mask.width, x => mask.rows.any(row => row[x]))
+  trimmed = 2 * extent(columns) * extent(mask.rows.map(row => row.has(true)))
+  found.any(outline => outline.corners.size <= 4 and outline.area <= trimmed)
 }
 
 // The distance from the first that's visible to the end of the last.

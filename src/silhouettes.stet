@@ -46,6 +46,12 @@ fn widened(row: Span?, pixels: [Bool]) -> Span? {
     if is_visible or is_in_span(row, x) { is_in_span(result, x) }
   }
 
+  // An end only moves to a visible pixel. Any further would loosen the outline.
+  claim if result is some(wider) {
+    (wider.left == row?.left or pixels.get(wider.left) == true)
+      and (wider.right == row?.right or pixels.get(wider.right - 1) == true)
+  }
+
   first = pixels.find_where(is_visible => is_visible) else return row
   last = pixels.find_last_where(is_visible => is_visible) else panic("the row has a visible pixel")
   span = row else return Span { left: first, right: last + 1 }

@@ -1,4 +1,4 @@
-import ./helpers { drawn, points }
+import ./helpers { Pixels, drawn, merged, points, small_mask }
 
 expect drawn("... ...").hull().is_empty()
 
@@ -16,4 +16,9 @@ test "frames are merged" {
 test "a frame of another size is refused" {
   var silhouette = drawn("#. ..")
   expect silhouette.add_frame(masks.parse(each("##", "#\n#"))) fails WrongSize {}
+}
+
+test "merged frames are the same as one frame with all their pixels" (frames: [Pixels; 3]) {
+  expect merged(frames.map(pixels => small_mask(pixels)))
+    == merged([small_mask(frames[0] + frames[1] + frames[2])])
 }
