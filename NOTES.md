@@ -9,6 +9,9 @@
   give every sprite an outline is refused.
 - **What does a sprite with no visible pixel get?** Its plain rectangle. A blank mask may be a bad
   export, and then any smaller outline would cut the real picture.
+- **Is extending edges tight enough?** It's the spec's method, but it misses many triangles, and a
+  four-cornered outline of a tiny shape can be half as large again as the smallest. README.md has the
+  figures. An exact search would close that gap, and be much slower on large sprites.
 
 ## Rules that must always hold
 1. No visible pixel is cut off, even partly, in any frame of its animation.
@@ -22,12 +25,15 @@
 - The corners are shared to maximize the sum of appearances × (area saved − cost of extra corners).
 - A sprite takes more corners only if that leaves it strictly better off. So a polygon that just
   breaks even loses to the rectangle, and some of the budget may go unused.
-- An outline of three or four corners costs nothing extra, so a blank margin is always trimmed.
+- An outline of three or four corners costs nothing extra, so a blank margin is trimmed for free. Only
+  a triangle may be larger than the box around the visible pixels, where that frees a corner or the
+  sprite never appears.
 - A sprite with no appearances gets the outline with the fewest corners.
 - Four corners for each sprite are always enough. Fewer will do only where triangles are found, and
   extending edges misses some, such as those around a solid block.
 - Where two sprites would gain the same from a corner, the one listed later gets it.
 - Names have to be unique and not blank. An unknown field in sprites.json is refused.
-- A mask has to be inside the folder, and a file holds one frame.
+- A mask has to be inside the folder, even through a link, and its path can't have a `.` or `..` part.
+  A file holds one frame.
 - A list is refused if its appearances add up to more than about 9 × 10^17 pixels, which the report
   couldn't count exactly.
