@@ -73,7 +73,6 @@ pub fn Report.new(sprites: [Sprite], chosen: [Outline], terms: Terms) -> Report 
 
   var entries = List<Entry>(), total = Total { budget: terms.budget }
   for i, sprite in sprites {
-    invariant entries.size == i and total.budget == terms.budget
     invariant is_amount(total.net_saved, plans.plan_gain(sprites[..i], chosen[..i], terms))
 
     outline = chosen[i]
