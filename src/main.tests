@@ -84,6 +84,16 @@ test "a mistake in the list is explained" with scenarios {
   })
 }
 
+test "a frame is found even if its path has a . or a doubled slash" with scenarios {
+  spelling = each("./b.pgm", ".//b.pgm", "walk/./1.txt", "walk//1.txt")
+  with_tool(() => {
+    expected = run_command("art -b 9 -c 1")
+    write_file("art/walk/1.txt", "...#\n....\n....\n....\n")
+    write_file("art/sprites.json", sample.replace("b.pgm", spelling))
+    expect run_command("art -b 9 -c 1") == expected
+  })
+}
+
 table Damage | mask: Str               | message: Str {
   empty      | ""                      | "the mask has no pixels"
   uneven     | "##\n#"                 | "line 2 isn't as long as line 1"
