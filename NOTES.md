@@ -33,7 +33,7 @@
   extending edges misses some, such as those around a solid block.
 - Where two sprites would gain the same from a corner, the one listed later gets it.
 - Names have to be unique and not blank. An unknown field in sprites.json is refused.
-- A mask has to be inside the folder, even through a link, and its path can't have a `.` or `..` part.
+- A mask has to be inside the folder, even through a link, and its path can't have a `..` part.
   A file holds one frame.
 - A list is refused if its appearances add up to more than about 9 × 10^17 pixels, which the report
   couldn't count exactly.

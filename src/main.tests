@@ -65,7 +65,8 @@ test "both numbers are needed, and neither may be negative" with scenarios {
 
 table Mistake  | right: Str                  | wrong: Str                    | message: Str {
   missing_mask | "b.pgm"                     | "x.pgm"                       | "art/x.pgm: no such file or folder"
-  outside      | "b.pgm"                     | "../secret.txt"               | "../secret.txt: a mask has to be inside the folder"
+  outside      | "b.pgm"                     | "../secret.txt"               | "../secret.txt: a mask's path can't have a .. part"
+  no_file_name | "b.pgm"                     | ""                            | ": a mask needs a valid file name"
   other_size   | "b.pgm"                     | "small.txt"                   | "small.txt: it's 2x1, but its sprite's first frame is 4x4"
   not_a_mask   | "b.pgm"                     | "sprites.json"                | "sprites.json: line 1: expected a PGM image, or rows of # and ."
   absolute     | "b.pgm"                     | "/secret.txt"                 | "/secret.txt: a mask has to be inside the folder"

@@ -1,6 +1,7 @@
 // Loads a folder of sprites: the list in its sprites.json, and the masks that the list names.
 import io
 import json { Json }
+import system
 import ./masks { Mask }
 import ./plans { Sprite }
 import ./reports
@@ -112,11 +113,24 @@ fn add_frame(edit silhouette: Silhouette, frame: Mask, file: Str) {
 fn load_mask(folder: Path, file: Str) -> Mask {
   claim if succeeds {
     any io.read(from, _) returned bytes {
-      folder.inside(file) == from and masks.parse(bytes) == result
+      masks.parse(bytes) == result
+        and any Path.resolve_inside(within, name) returned path {
+          within == folder and name == file and path == from
+        }
     }
   }
 
-  path = folder.inside(file)
-    else fail BadInput { file, problem: "a mask has to be inside the folder" }
+  path = folder.resolve_inside(file) catch e { fail bad_path(file, e) }
   masks.parse(io.read(path)) catch masks.MaskError(e) { fail BadInput { file, problem: "{e}" } }
+}
+
+fn bad_path(file: Str, reason: system.OutsideError) -> BadInput {
+  problem = match reason {
+    :invalid => "a mask needs a valid file name"
+    :has_dot_dot => "a mask's path can't have a .. part"
+    :absolute_outside => "a mask has to be inside the folder"
+    :unknown(_) => "can't tell whether it's inside the folder"
+  }
+
+  BadInput { file, problem }
 }

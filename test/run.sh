@@ -18,9 +18,13 @@ expect_text() {
   grep -qF -- "$2" "$1" || { echo "expected '$2' in $1, but got: $(cat "$1")"; exit 1; }
 }
 
+list_frame() {
+  printf '{"sprites": [{"name": "ramp", "appearances": 2, "frames": ["%s"]}]}' "$1" > art/sprites.json
+}
+
 mkdir -p art/ramp
 printf '####\n###.\n##..\n#...\n' > art/ramp/1.txt
-echo '{"sprites": [{"name": "ramp", "appearances": 2, "frames": ["ramp/1.txt"]}]}' > art/sprites.json
+list_frame ramp/1.txt
 
 expect_exit 0 "$PROGRAM" art --budget 8 --corner-cost 1
 expect_text out '0,0 4,0 4,1 1,4 0,4'
@@ -36,11 +40,18 @@ if [ -w /dev/full ]; then
   expect_text err 'the output is incomplete'
 fi
 
-# A link can't lead to a mask outside the folder.
+list_frame "$(pwd -P)/art/ramp/1.txt"
+expect_exit 0 "$PROGRAM" art --budget 8 --corner-cost 1
+expect_text out '0,0 4,0 4,1 1,4 0,4'
+
+# A link can't lead to a mask outside the folder, however it's spelled.
 mv art/ramp/1.txt outside.txt
 ln -s ../../outside.txt art/ramp/1.txt
-expect_exit 2 "$PROGRAM" art --budget 8 --corner-cost 1
-expect_text err 'access is denied'
+for frame in ramp/1.txt ./ramp//1.txt "$(pwd -P)/art/ramp/1.txt"; do
+  list_frame "$frame"
+  expect_exit 2 "$PROGRAM" art --budget 8 --corner-cost 1
+  expect_text err 'access is denied'
+done
 
 expect_exit 0 "$PROGRAM" --help
 expect_text out usage
