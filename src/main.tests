@@ -95,6 +95,18 @@ test "a frame is found even if its path has a . or a doubled slash" with scenari
   })
 }
 
+// In a Path, U+10FE80 stands for the lone byte 0x80.
+test "a frame is read from the file with exactly its name" with scenarios {
+  with_tool(() => {
+    expected = run_command("art -b 9 -c 1")
+    name = "\u{10fe80}.txt"
+    write_file("art/{system.decode_file_name(name)}", "...#\n....\n....\n....\n")
+    write_file("art/{name}", "....\n....\n....\n....\n")
+    write_file("art/sprites.json", sample.replace("b.pgm", name))
+    expect run_command("art -b 9 -c 1") == expected
+  })
+}
+
 table Damage | mask: Str               | message: Str {
   empty      | ""                      | "the mask has no pixels"
   uneven     | "##\n#"                 | "line 2 isn't as long as line 1"
