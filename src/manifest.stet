@@ -115,12 +115,12 @@ fn load_mask(folder: Path, file: Str) -> Mask {
     any io.read(from, _) returned bytes {
       masks.parse(bytes) == result
         and any Path.resolve_inside(within, name) returned path {
-          within == folder and name == file and path == from
+          within == folder and system.encode_file_name(name) == file.bytes and path == from
         }
     }
   }
 
-  path = folder.resolve_inside(file) catch e { fail bad_path(file, e) }
+  path = folder.resolve_inside(system.decode_file_name(file)) catch e { fail bad_path(file, e) }
   masks.parse(io.read(path)) catch masks.MaskError(e) { fail BadInput { file, problem: "{e}" } }
 }
 
