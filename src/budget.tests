@@ -13,6 +13,11 @@ test "corners that gain nothing are left unspent, however many there are" {
   expect share_out([[0, 4, 4], [0, 0], [3]], 1 << 56) == [1, 0, 0]
 }
 
+test "a budget with room for everything is shared out quickly, even among many sprites" {
+  menu: Menu = [0, 3, 5, 6, 6]
+  expect share_out(List.filled(100_000, menu), each(400_000, 1 << 56)) == List.filled(100_000, 3)
+}
+
 type SmallMenu = List<u8> where 1 <= it.size <= 5
 type SmallSpare = Int where 0 <= it <= 12
 
