@@ -44,14 +44,34 @@ pub fn share_out(menus: [Menu], spare: Size) -> List<Int> {
     cost.steps() <= 10 * menus.sum(menu => menu.size) + 10
   }
 
-  usable = min(spare, menus.sum(menu => menu.size - 1))
+  if spare >= menus.sum(menu => menu.size - 1) { return favorites(menus) }
+
   prove every rival: List<Int> {
-    if is_allowed(menus, rival, spare) { total_gain(menus, rival) <= best_gain(menus, usable) }
+    if is_allowed(menus, rival, spare) { total_gain(menus, rival) <= best_gain(menus, spare) }
   } by {
-    none_beats_best(menus, rival, usable)
+    none_beats_best(menus, rival, spare)
   }
 
-  divide(menus, usable)
+  divide(menus, spare)
+}
+
+// The share that each sprite would take if there were no limit.
+fn favorites(menus: [Menu]) -> List<Int> {
+  claim wastes_none(menus, result)
+  claim every rival: List<Int> {
+    if is_allowed(menus, rival, rival.sum()) {
+      total_gain(menus, rival) <= total_gain(menus, result)
+    }
+  } by {
+    gains_no_less(menus, result, rival)
+  }
+
+  menus.map(menu => favorite(menu))
+}
+
+// The smallest share that gains the most.
+fn favorite(menu: [Int]) -> Size {
+  menu.find_max_by(gain => gain) else panic("no menu is empty")
 }
 
 fn divide(menus: [Menu], spare: Size) -> List<Int> {
@@ -63,7 +83,7 @@ fn divide(menus: [Menu], spare: Size) -> List<Int> {
   if menus is [menu] {
     affordable = menu.first_items(spare + 1)
     prove affordable[last_share(menus, spare, menu.size - 1)] == best_gain(menus, spare)
-    return [affordable.find_max_by(gain => gain) else panic("no menu is empty")]
+    return [favorite(affordable)]
   }
 
   left = menus[..menus.size / 2]
