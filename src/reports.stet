@@ -49,6 +49,7 @@ pub spec fn Entry.describes(self, sprite: Sprite, outline: Outline) -> Bool {
     and @width == sprite.silhouette.width
     and @height == sprite.silhouette.rows.size
     and @appearances == sprite.appearances
+    and @is_plain_rectangle == (plans.area_saved(sprite, outline) == 0)
     and is_amount(@area, geometry.enclosed_area(outline.corners))
     and is_amount(@saved, plans.area_saved(sprite, outline))
 }
@@ -58,18 +59,15 @@ pub spec fn Report.describes(self, sprites: [Sprite], plan: [Outline], terms: Te
     and (every i, entry in @sprites { entry.describes(sprites[i], plan[i]) })
     and @total.budget == terms.budget
     and @total.corners == plan.sum(outline => outline.corners.size)
+    and @total.plain_area.units
+      == @sprites.sum(entry => entry.appearances * 10 * entry.width * entry.height)
+    and @total.saved.units == @sprites.sum(entry => entry.appearances * entry.saved.units)
     and is_amount(@total.net_saved, plans.plan_gain(sprites, plan, terms))
 }
 
 pub fn Report.new(sprites: [Sprite], chosen: [Outline], terms: Terms) -> Report {
   require chosen.size == sprites.size
   claim result.describes(sprites, chosen, terms)
-
-  // The totals add up the entries.
-  claim result.total.saved.units
-    == result.sprites.sum(entry => entry.appearances * entry.saved.units)
-  claim result.total.plain_area.units
-    == result.sprites.sum(entry => entry.appearances * 10 * entry.width * entry.height)
 
   var entries = List<Entry>(), total = Total { budget: terms.budget }
   for i, sprite in sprites {

@@ -34,6 +34,13 @@ test "the JSON has the same facts" {
       + "\n"
 }
 
+test "an outline that saves just half a pixel isn't marked as the plain rectangle" {
+  sprites = [Sprite { name: "chip", appearances: 1, silhouette: drawn("## #.") }]
+  terms = Terms { budget: 5, corner_cost: 0 }
+  entry = Report(sprites, plans.choose_outlines(sprites, terms), terms).sprites[0]
+  expect entry.saved == pixels(1) and not entry.is_plain_rectangle
+}
+
 test "nothing is saved if nothing appears" {
   expect report_on(ramp_and_crate(0, 0)).as_table().contains("0.0 of 0.0 (0.0%)")
 }
