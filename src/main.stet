@@ -61,6 +61,13 @@ fn make_report(folder: Path, terms: Terms) -> Report {
     }
   }
 
+  // Only the plan can find the budget too small.
+  claim if fails plans.BudgetTooSmall(_) {
+    any manifest.load_sprites(from) returned sprites {
+      from == folder and plans.choose_outlines(sprites, terms) fails plans.BudgetTooSmall(_)
+    }
+  }
+
   sprites = manifest.load_sprites(folder)
   Report(sprites, plans.choose_outlines(sprites, terms), terms)
 }

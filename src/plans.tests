@@ -70,6 +70,18 @@ test "every plan keeps the spec's rules" (
   }
 }
 
+test "a refusal names the smallest budget that's accepted" (
+  shapes: [Pixels; 3],
+  too_few: Few,
+  corner_cost: Few,
+) {
+  sprites = shapes.map(pixels => sprite_of(merged([small_mask(pixels)])))
+  var needed = 0
+  _ = corner_counts(sprites, too_few, corner_cost) catch e { needed = e.needed }
+  expect corner_counts(sprites, needed, corner_cost).sum() == needed
+  expect corner_counts(sprites, needed - 1, corner_cost) fails BudgetTooSmall { .. }
+}
+
 fn drawing_time(sprite: Sprite, outline: Outline, corner_cost: Int) -> Int {
   sprite.appearances * (shoelace(outline.corners) + 2 * corner_cost * max(outline.corners.size, 4))
 }
