@@ -78,6 +78,9 @@ fn report_error(exit_code: u8, message: Str) -> u8 {
 }
 
 fn main() -> u8 {
+  // A build script that sees success has been given the whole report, unless it asked for help.
+  claim if result == 0 { io.write_stdout returned _ or cli.report called }
+
   options = cli.read<Options>("sprite-outlines") catch e { return cli.report(e) }
   terms = Terms { budget: options.budget, corner_cost: options.corner_cost }
   report = make_report(options.folder.path(), terms) catch failure {
