@@ -27,14 +27,15 @@ pub MaskError is Shown {
   }
 }
 
-// A pixel is visible just where its line of the drawing has a #.
+// The mask has the drawing's size, and a pixel is visible just where its line has a #.
 spec fn is_drawn_by(mask: Mask, drawing: [u8]) -> Bool {
   lines = drawing.parts('\n')
   mask.rows.size == lines.size and every y, line in lines { is_row_drawn_by(mask.rows[y], line) }
 }
 
 spec fn is_row_drawn_by(row: [Bool], line: [u8]) -> Bool {
-  row.size <= line.size and every x, byte in line { (byte == '#') == (x < row.size and row[x]) }
+  row.size == line.trim_end().size
+    and every x, byte in line { (byte == '#') == (x < row.size and row[x]) }
 }
 
 // The file ends with a sample of `depth` bytes for each pixel, which is visible unless they're 0.
