@@ -87,10 +87,29 @@ proof fn meeting_is_on_line(a: Point, b: Point, c: Point, d: Point, s: Int, t: I
   }
 }
 
+spec fn encloses(corners: [Point], silhouette: Silhouette) -> Bool {
+  stays_within(corners, silhouette.width, silhouette.rows.size)
+    and is_convex(corners)
+    and every i, corner in corners {
+      faces_silhouette(corner, corners[next(i, corners.size)], silhouette)
+    }
+}
+
+spec fn faces_silhouette(a: Point, b: Point, silhouette: Silhouette) -> Bool {
+  every y, row in silhouette.rows {
+    if row is some(span) {
+      faces_pixel(a, b, span.left, y) and faces_pixel(a, b, span.right - 1, y)
+    }
+  }
+}
+
 pub fn is_safe(corners: [Point], silhouette: Silhouette) -> Bool {
   claim every frame: Mask {
     if result and silhouette.covers(frame) { is_safe_for(corners, frame) }
   }
+
+  // It never stops the program over a good outline.
+  claim if encloses(corners, silhouette) { result }
 
   for start in 0..corners.size {
     end = if start + 1 == corners.size { 0 } else { start + 1 }
