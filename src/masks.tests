@@ -9,6 +9,12 @@ test "the faintest pixel of a PGM image is visible" {
   expect parse(concat(["P5 3 1 65535# deep\n", [0, 1, 0, 0, 1, 0]])) == parse("#.#")
 }
 
+test "any blanks or comments may come between the words of a PGM image" {
+  gap = each("\t", "\r", "\r\n", "\u{c}", " \n ", "#7\n", " # 7 7\r", "#\r\n# 7\n\n")
+  expect parse("P2 2 2 9 0 1 9 0 ".replace(" ", gap)) == parse(".#\n#.")
+  expect parse(concat(["P5 2 2 9".replace(" ", gap), "\n", [0, 1, 9, 0]])) == parse(".#\n#.")
+}
+
 test "a raw sample may look like a blank or a comment" {
   expect parse("P5 3 1 255\n\n# ") == parse("###")
 }
