@@ -62,8 +62,6 @@ fn favorites(menus: [Menu]) -> List<Int> {
     if is_allowed(menus, rival, rival.sum()) {
       total_gain(menus, rival) <= total_gain(menus, result)
     }
-  } by {
-    gains_no_less(menus, result, rival)
   }
 
   menus.map(menu => favorite(menu))

@@ -84,14 +84,3 @@ proof fn none_beats_best(menus: [Menu], shares: [Int], spare: Int) {
     no_share_beats_best(menus, spare, menus[last].size - 1, shares[last])
   }
 }
-
-proof fn gains_no_less(menus: [Menu], shares: [Int], rival: [Int]) {
-  require shares.size == rival.size == menus.size
-  require every i, menu in menus { (menu.get(rival[i]) else 0) <= (menu.get(shares[i]) else 0) }
-  claim total_gain(menus, rival) <= total_gain(menus, shares)
-
-  if menus.size > 0 {
-    last = menus.size - 1
-    gains_no_less(menus[..last], shares[..last], rival[..last])
-  }
-}
