@@ -9,9 +9,13 @@
   give every sprite an outline is refused.
 - **What does a sprite with no visible pixel get?** Its plain rectangle. A blank mask may be a bad
   export, and then any smaller outline would cut the real picture.
-- **Is extending edges tight enough?** It's the spec's method, but it misses many triangles, and a
-  four-cornered outline of a tiny shape can be half as large again as the smallest. README.md has the
-  figures. An exact search would close that gap, and be much slower on large sprites.
+- **Is extending edges tight enough?** It's the spec's method, and with five corners or more it's
+  usually within a few percent of the smallest outline. But it misses many triangles, so a budget under
+  four corners a sprite may be refused though it could be met: one pixel in the middle of 3x3 is
+  refused three corners. And a thin diagonal can get a loose four-cornered outline: pixels 8,1 and 2,8
+  of a 9x10 sprite get an area of 36, where 9,0 9,2 3,9 0,9 has 19.5. README.md has more figures. An
+  exact search for three and four corners would close most of the gap, but isn't the spec's method, and
+  would be slower on large sprites.
 
 ## Rules that must always hold
 1. No visible pixel is cut off, even partly, in any frame of its animation.
@@ -33,6 +37,8 @@
   extending edges misses some, such as those around a solid block.
 - Where two sprites would gain the same from a corner, the one listed later gets it.
 - Names have to be unique and not blank. An unknown field in sprites.json is refused.
+- Names are compared exactly, so `a` and `a ` are two sprites. The table shows a control character in a
+  name as U+FFFD, and the JSON keeps it.
 - A mask has to be inside the folder, even through a link, and its path can't have a `..` part.
   A file holds one frame.
 - A list is refused if its appearances add up to more than about 9 × 10^17 pixels, which the report
