@@ -4,8 +4,6 @@
 // lot from the one after. So this solves the knapsack problem exactly. It splits the corners
 // between two halves of the sprites, and then within each half, which needs no table of sprites by
 // corners.
-import cost
-
 part proofs/budget
 
 // What one sprite gains from no spare corners, from one, from two, and so on.
@@ -39,11 +37,7 @@ pub fn share_out(menus: [Menu], spare: Size) -> List<Int> {
   // No sprite would do as well with a smaller share.
   claim wastes_none(menus, result)
 
-  // If the sprites don't have to compete, the work only grows in step with their menus.
-  claim if spare >= menus.sum(menu => menu.size - 1) {
-    cost.steps() <= 10 * menus.sum(menu => menu.size) + 10
-  }
-
+  // The knapsack takes time by sprites × corners, so skip it if they don't have to compete.
   if spare >= menus.sum(menu => menu.size - 1) { return favorites(menus) }
 
   prove every rival: List<Int> {

@@ -41,6 +41,17 @@ test "the shares gain as much as the best of all possible shares" (
   expect Int(a[shares[0]]) + b[shares[1]] + c[shares[2]] == most
 }
 
+// The knapsack would run past a test's limit on steps.
+test "no menus are slow to share if the budget has room for them all" (
+  kinds: [SmallMenu; 3],
+  extra: SmallSpare,
+) {
+  menus: List<Menu> = List.filled_by(100_000, i => kinds[i % 3].map(n => Int(n)))
+  shares = share_out(menus, menus.sum(menu => menu.size - 1) + extra)
+  expect shares.size == menus.size
+  for i, share in shares { expect menus[i][share] == menus[i].max() }
+}
+
 test "a tie goes to the sprite that's listed later" {
   expect share_out([[0, 5], [0, 5], [0, 5]], 1) == [0, 0, 1]
   expect share_out([[0, 5], [0, 5], [0, 5]], 2) == [0, 1, 1]
