@@ -144,3 +144,36 @@ test "ellipses get outlines that are close to the smallest possible" {
   expect found.all(each => each.possible == shapes.size and each.missed == 0 and each.worst <= 5)
   expect found.sum(each => each.excess) <= 32
 }
+
+// The area that a sprite gets if it's run alone, with this budget and no corner cost.
+fn area_within(found: [Outline], budget: Int) -> HalfPixels {
+  found.last_where(outline => outline.corners.size <= budget)?.area else panic("none fits")
+}
+
+// Each row has the fewest corners that were found, and the areas for that budget and the next ones.
+test "no shape gets more area than it did when edges were only extended" {
+  recorded: List<(Int, List<Int>)> = [
+    (4, [150, 101, 93, 89, 86]),
+    (4, [88, 73, 63, 57, 56]),
+    (4, [2]),
+    (4, [56, 44, 35, 32]),
+    (4, [28, 22, 19]),
+    (4, [122, 104, 99, 95]),
+    (4, [2]),
+    (4, [104, 87, 80, 74, 72]),
+    (4, [98, 89, 81, 73, 70]),
+    (4, [34, 31, 27, 25]),
+    (4, [80, 76, 73, 69, 65]),
+    (3, [15, 12, 10, 8]),
+    (4, [1800, 1736, 1672, 1608, 1544, 1540, 1536, 1532, 1528, 1524, 1520, 1516, 1512, 1511]),
+    (4, [1768, 1687, 1606, 1570, 1534, 1525, 1516, 1512, 1508, 1504, 1500, 1499, 1498, 1497]),
+    (4, [1944, 1823, 1702, 1666, 1630, 1612, 1594, 1585, 1576, 1573, 1570, 1567, 1564, 1562]),
+    (4, [2400, 2204, 2008, 1983, 1958, 1933, 1908, 1904, 1900, 1896, 1892, 1888, 1884, 1883]),
+  ]
+
+  for i, shape in ideal.scatters(12) + ideal.ellipses() {
+    found = candidates(merged([shape]))
+    (fewest, areas) = recorded[i]
+    for extra, area in areas { expect area_within(found, fewest + extra) <= area }
+  }
+}
