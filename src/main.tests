@@ -218,3 +218,46 @@ test "the corners in each row of the table keep the spec's rules for that row's 
     expect used <= 12 + spare and ended.stdout.contains("Corners used: {used} of {12 + spare}\n")
   })
 }
+
+// Runs the tool on sprites that are given as their appearances and the drawings of their frames.
+fn run_on(sprites: [(Int, List<Text>)], options: Str) -> CommandResult {
+  var entries = List<Text>()
+  for i, (appearances, frames) in sprites {
+    for n, frame in frames { write_file("art/{i}-{n}.txt", frame) }
+    files = List.filled_by(frames.size, n => "\"{i}-{n}.txt\"").join(",")
+    entries.push("\{\"name\": \"{i}\", \"appearances\": {appearances}, \"frames\": [{files}]}")
+  }
+
+  write_file("art/sprites.json", `{"sprites": [` + entries.join(",") + "]}")
+  run_command("art {options}")
+}
+
+fn expect_outlines(ended: CommandResult, expected: [Str]) {
+  expect ended.exit_code == 0
+  for i, corners in expected {
+    expect printed_corners(ended.stdout.lines()[i + 1]) == printed_corners(corners)
+  }
+}
+
+const coin = """
+  ....#####....
+  ..#########..
+  ..#########..
+  .###########.
+  #############
+  #############
+  #############
+  #############
+  #############
+  #############
+  .###########.
+  ..#########..
+  ..#########..
+  ....#####....
+  """
+
+const coin_octagon = "3,0 10,0 13,3 13,11 10,14 3,14 0,11 0,3"
+
+test "a small coin gets its smallest octagon" with scenarios {
+  with_tool(() => expect_outlines(run_on([(1, [coin])], "-b 8 -c 0"), [coin_octagon]))
+}
