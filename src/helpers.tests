@@ -1,7 +1,7 @@
 // Helpers that the tests of several modules share.
 import ./geometry { Point }
 import ./masks { Mask }
-import ./silhouettes { Silhouette }
+import ./silhouettes { Silhouette, Span }
 
 pub fn points(pairs: [(Int, Int)]) -> List<Point> { pairs.map(((x, y)) => Point { x, y }) }
 
@@ -34,4 +34,17 @@ pub fn disc(size: Size) -> Silhouette {
   }))
 
   merged([Mask { width: size, rows }])
+}
+
+// An upright ellipse with a blank margin all around. It needs no mask, so it can be large.
+pub fn oval(width: Size, height: Size, margin: Size) -> Silhouette {
+  var silhouette = Silhouette.blank(width + 2 * margin, height + 2 * margin)
+  for y in 0..height {
+    across = (width * width * (height * height - (2 * y + 1 - height).pow(2))).isqrt() / height
+    left = margin + (width - across) / 2
+    right = silhouette.width - left
+    if left < right { silhouette.rows[margin + y] = Span { left, right } }
+  }
+
+  silhouette
 }

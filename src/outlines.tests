@@ -1,4 +1,4 @@
-import ./helpers { Pixel, Pixels, disc, drawn, merged, points, small_mask }
+import ./helpers { Pixel, Pixels, disc, drawn, merged, oval, points, small_mask }
 import ./ideal
 import ./masks { Mask }
 import ./safety
@@ -176,4 +176,48 @@ test "no shape gets more area than it did when edges were only extended" {
     (fewest, areas) = recorded[i]
     for extra, area in areas { expect area_within(found, fewest + extra) <= area }
   }
+}
+
+// The box around the visible pixels, less its deepest cuts at 45 degrees.
+fn cut_box_area(shape: Silhouette, cuts: Size) -> HalfPixels {
+  var visible = List<(Int, Int)>()
+  for y, row in shape.rows {
+    span = row else continue
+    visible += [(span.left, y), (span.right, y), (span.left, y + 1), (span.right, y + 1)]
+  }
+
+  depths = [(1, 1), (1, -1), (-1, 1), (-1, -1)].map(((x, y)) => {
+    farthest(visible, x, 0) + farthest(visible, 0, y) - farthest(visible, x, y)
+  })
+
+  width = farthest(visible, 1, 0) + farthest(visible, -1, 0)
+  height = farthest(visible, 0, 1) + farthest(visible, 0, -1)
+  2 * width * height - depths.sorted().last_items(cuts).sum(depth => depth * depth)
+}
+
+fn farthest(visible: [(Int, Int)], right: Int, down: Int) -> Int {
+  visible.map(((x, y)) => right * x + down * y).max() else panic("the shape is blank")
+}
+
+fn expect_within_cut_boxes(shape: Silhouette) {
+  found = candidates(shape)
+  expect found.all(outline => safety.is_safe(outline.corners, shape))
+  for cuts in 0..=4 {
+    expect area_within(found, 4 + cuts) <= cut_box_area(shape, cuts)
+  }
+}
+
+type Diameter = Int where 1 <= it <= 200
+type Margin = Int where 0 <= it <= 20
+
+test "no round sprite gets more area than its cut box" (
+  width: Diameter,
+  height: Diameter,
+  margin: Margin,
+) {
+  expect_within_cut_boxes(oval(width, height, margin))
+}
+
+test "no scatter of pixels gets more area than its cut box" (pixels: Pixels) {
+  expect_within_cut_boxes(merged([small_mask(pixels)]))
 }
