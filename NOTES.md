@@ -24,6 +24,11 @@
 4. Every sprite gets an outline, and together they have no more corners than the budget.
 5. No sprite gets a polygon that saves less than its extra corners cost.
 6. Corners go where they save the most, counting how often each sprite appears.
+7. A sprite that has visible pixels and appears, run alone with no corner cost and a budget of four or
+   more, gets no more area than its cut box. That's the box around its visible pixels, with as many
+   corners as the budget allows cut off at 45 degrees, each as deep as the pixels allow, deepest first.
+8. No sprite, run alone with no corner cost, gets more area than it would from the outlines of
+   `outlines.by_extending` alone, which must never get looser.
 
 ## Other rules that a user would notice
 - The corners are shared to maximize the sum of appearances × (area saved − cost of extra corners).

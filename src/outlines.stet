@@ -1,5 +1,7 @@
 // Finds a tight outline of a sprite for each number of corners. It starts from the convex hull, and
-// keeps making the removals that add the least area.
+// keeps making the removals that add the least area. Then it tries other outlines with few
+// corners, which those removals can miss.
+import ./boxes
 import ./extensions { Gap }
 import ./geometry { HalfPixels, Point, Rectangle }
 import ./silhouettes { Silhouette }
@@ -37,6 +39,26 @@ pub fn candidates(silhouette: Silhouette) -> List<Outline> {
   claim is_improving(result)
 
   // There's always one that's no worse than the plain rectangle.
+  claim has_one_within(result, 4, 2 * silhouette.width * silhouette.rows.size)
+
+  // Nothing that extending edges finds is given up for a worse outline.
+  claim every outline in by_extending(silhouette) {
+    has_one_within(result, outline.corners.size, outline.area)
+  }
+
+  extended = by_extending(silhouette)
+  hull = silhouette.hull()
+  if hull.is_empty() { return extended }
+
+  var search = Search { bounds: silhouette.rectangle() }
+  for outline in extended { search.record(outline) }
+  for corners in boxes.cut_boxes(hull) { search.record(Outline(corners)) }
+  search.improving_outlines()
+}
+
+// The candidates that come from trimming the margin and from extending the hull's edges.
+pub fn by_extending(silhouette: Silhouette) -> List<Outline> {
+  claim is_improving(result)
   claim has_one_within(result, 4, 2 * silhouette.width * silhouette.rows.size)
 
   hull = silhouette.hull()
