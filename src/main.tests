@@ -261,3 +261,27 @@ const coin_octagon = "3,0 10,0 13,3 13,11 10,14 3,14 0,11 0,3"
 test "a small coin gets its smallest octagon" with scenarios {
   with_tool(() => expect_outlines(run_on([(1, [coin])], "-b 8 -c 0"), [coin_octagon]))
 }
+
+const heap = """
+  ............
+  ............
+  ............
+  ............
+  ............
+  ............
+  ##..........
+  ####........
+  ######......
+  #######.....
+  ..#######...
+  ....#######.
+  """
+
+test "three corners are enough for a heap or a lone pixel, but not for a crate" with scenarios {
+  with_tool(() => {
+    expect_outlines(run_on([(1, [heap])], "-b 3 -c 4"), ["0,0 12,12 0,12"])
+    expect run_on([(1, ["...\n.#.\n..."])], "-b 3 -c 0").exit_code == 0
+    expect run_on([(1, ["####\n".repeat(4)])], "-b 3 -c 0")
+      == refusal(1, "the budget is too small: the simplest outlines found need 4 corners")
+  })
+}
