@@ -10,12 +10,27 @@ data Edge { from: Size, to: Size, shoelace: Int }
 // outline has so few. It tries every loop of edges between whole-number points that each have all
 // the visible pixels on their inner side. Those include every convex outline.
 pub fn smallest_areas(mask: Mask, most: Size) -> List<Int?> {
-  visible = pixel_corners(mask)
+  smallest_among(grid_points(mask), mask, most)
+}
+
+// The same, for outlines whose corners are all on the sprite's border.
+pub fn smallest_on_border(mask: Mask, most: Size) -> List<Int?> {
+  border = grid_points(mask).filter(((x, y)) => x % mask.width == 0 or y % mask.rows.size == 0)
+  smallest_among(border, mask, most)
+}
+
+// From the top down.
+fn grid_points(mask: Mask) -> List<(Int, Int)> {
   var grid = List<(Int, Int)>()
   for y in 0..=mask.rows.size {
     for x in 0..=mask.width { grid.push((x, y)) }
   }
 
+  grid
+}
+
+fn smallest_among(grid: [(Int, Int)], mask: Mask, most: Size) -> List<Int?> {
+  visible = pixel_corners(mask)
   var edges = List<Edge>()
   for from, (ax, ay) in grid {
     for to, (bx, by) in grid {

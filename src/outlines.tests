@@ -43,7 +43,7 @@ test "every candidate is safe, has the area that was tracked, and beats the one 
 }
 
 // An unsafe outline would stop the program, and nothing proves that the search never finds one.
-test "every shape of 4x4 pixels gets only safe outlines, and has its blank margin trimmed" {
+test "every shape of 4x4 pixels gets only safe outlines, a trimmed margin and any border triangle" {
   var rows: List<List<Bool>> = [List.filled(4, false)]
   for left in 0..4 {
     for last in left..4 { rows.push(List.filled_by(4, x => x == left or x == last)) }
@@ -60,6 +60,7 @@ test "every shape of 4x4 pixels gets only safe outlines, and has its blank margi
     found = candidates(silhouette)
     expect found.all(outline => safety.is_safe(outline.corners, silhouette))
     expect trims_margin(found, mask)
+    expect matches_border_triangle(found, mask)
   }
 }
 
@@ -220,4 +221,22 @@ test "no round sprite gets more area than its cut box" (
 
 test "no scatter of pixels gets more area than its cut box" (pixels: Pixels) {
   expect_within_cut_boxes(merged([small_mask(pixels)]))
+}
+
+type Side = Int where 1 <= it <= 20
+
+test "a sprite has a triangle whenever one on its border holds it" (
+  width: Side,
+  height: Side,
+  pixels: Pixels,
+) {
+  var rows = List.filled(height, List.filled(width, false))
+  for pixel in pixels { rows[pixel.y % height][pixel.x % width] = true }
+  mask = Mask { width, rows }
+  expect matches_border_triangle(candidates(merged([mask])), mask)
+}
+
+fn matches_border_triangle(found: [Outline], mask: Mask) -> Bool {
+  smallest = ideal.smallest_on_border(mask, 3)[3] else return true
+  found[0].corners.size == 3 and found[0].area <= smallest
 }
