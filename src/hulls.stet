@@ -1,0 +1,31 @@
+// Tells which edges an outline may have, without a look at every visible pixel.
+import ./geometry { Point, turn }
+
+// The corners go down the right side as far as `corners[bottom]`, and then up the left side.
+pub type Hull { corners: List<Point>, bottom: Size }
+
+// Takes corners as `geometry.convex_hull` lists them.
+pub fn Hull.new(take corners: List<Point>) -> Hull {
+  bottom = corners.find_max_by(corner => (corner.y, corner.x)) else panic("a hull has corners")
+  Hull { corners, bottom }
+}
+
+// Whether an edge from a to b would leave nothing of the hull on its outer side.
+pub fn Hull.allows_edge(self, a: Point, b: Point) -> Bool {
+  // On the side that the edge passes, the corners get ever farther out and then ever farther in.
+  // So a binary search finds the outermost.
+  is_on_right = (a.y, a.x) < (b.y, b.x)
+  var low = if is_on_right { 0 } else { @bottom }
+  var high = if is_on_right { @bottom } else { @corners.size }
+  while low < high {
+    middle = (low + high) / 2
+    is_heading_out = turn(a, b, @corner_after(middle)) < turn(a, b, @corners[middle])
+    if is_heading_out { low = middle + 1 } else { high = middle }
+  }
+
+  a != b and turn(a, b, @corner_after(low - 1)) >= 0
+}
+
+fn Hull.corner_after(self, index: Int) -> Point {
+  @corners[if index + 1 == @corners.size { 0 } else { index + 1 }]
+}
