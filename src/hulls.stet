@@ -26,6 +26,24 @@ pub fn Hull.allows_edge(self, a: Point, b: Point) -> Bool {
   a != b and turn(a, b, @corner_after(low - 1)) >= 0
 }
 
+// The corners of the hull that the tightest edges into a point and out of it would touch.
+pub data Tangents { before: Point, after: Point }
+
+// The point has to be outside the hull, or on it.
+pub fn Hull.tangents(self, point: Point) -> Tangents {
+  var before: Point? = none, after: Point? = none
+  var was_beyond = turn(@corners[@corners.size - 1], @corners[0], point) <= 0
+  for i, corner in @corners {
+    is_beyond = turn(corner, @corner_after(i), point) <= 0
+    if is_beyond and not was_beyond { before = corner }
+    if was_beyond and not is_beyond { after = corner }
+    was_beyond = is_beyond
+  }
+
+  (some(first), some(last)) = (before, after) else panic("the point is inside the hull")
+  Tangents { before: first, after: last }
+}
+
 fn Hull.corner_after(self, index: Int) -> Point {
   @corners[if index + 1 == @corners.size { 0 } else { index + 1 }]
 }

@@ -14,3 +14,17 @@ test "an edge is allowed just if no corner of the hull is outside it" (
     }
   }
 }
+
+test "a point that isn't inside has an allowed edge along each tangent" (
+  pixels: Pixels,
+  at: Pixel,
+) {
+  corners = merged([small_mask(pixels)]).hull()
+  hull = Hull(corners)
+  point = Point { x: at.x, y: at.y }
+  if corners.any(corner => hull.allows_edge(point, corner)) {
+    Tangents { before, after } = hull.tangents(point)
+    expect corners.has(before) and hull.allows_edge(before, point)
+    expect corners.has(after) and hull.allows_edge(point, after)
+  }
+}
