@@ -38,8 +38,7 @@
   a triangle may be larger than the box around the visible pixels, where that frees a corner or the
   sprite never appears.
 - A sprite with no appearances gets the outline with the fewest corners.
-- Four corners for each sprite are always enough. Fewer will do only where triangles are found, and
-  extending edges misses some, such as those around a solid block.
+- Four corners for each sprite are always enough. Fewer will do only where triangles are found.
 - Where two sprites would gain the same from a corner, the one listed later gets it.
 - Names have to be unique and not blank. An unknown field in sprites.json is refused.
 - Names are compared exactly, so `a` and `a ` are two sprites. The table shows a control character in a

@@ -4,6 +4,8 @@
 import ./boxes
 import ./extensions { Gap }
 import ./geometry { HalfPixels, Point, Rectangle }
+import ./hulls { Hull }
+import ./refinements
 import ./silhouettes { Silhouette }
 
 // The last removals add the most area, and the cheapest is often a dead end: a disc becomes a
@@ -53,6 +55,7 @@ pub fn candidates(silhouette: Silhouette) -> List<Outline> {
   var search = Search { bounds: silhouette.rectangle() }
   for outline in extended { search.record(outline) }
   for corners in boxes.cut_boxes(hull) { search.record(Outline(corners)) }
+  for corners in refinements.refined(Hull(hull), search.bounds) { search.record(Outline(corners)) }
   search.improving_outlines()
 }
 
