@@ -285,3 +285,76 @@ test "three corners are enough for a heap or a lone pixel, but not for a crate" 
       == refusal(1, "the budget is too small: the simplest outlines found need 4 corners")
   })
 }
+
+// A diagonal blade, which reaches `spread` pixels to each side of its middle.
+fn sword(size: Size, margin: Size, spread: Size) -> Text {
+  List
+    .filled_by(
+      size,
+      y => List
+        .filled_by(size, x => {
+          is_visible = min(x, y) >= margin and max(x, y) < size - margin and (x - y).abs() <= spread
+          if is_visible { "#" } else { "." }
+        })
+        .join(""),
+    )
+    .join("\n")
+}
+
+const wand = """
+  ....................
+  ................##..
+  ...............###..
+  ..............###...
+  .............###....
+  ............####....
+  ...........####.....
+  ..........####......
+  .........####.......
+  ........####........
+  .......####.........
+  ......####..........
+  .....####...........
+  ....####............
+  ...####.............
+  ..####..............
+  .####...............
+  .###................
+  ....................
+  ....................
+  """
+
+const club = """
+  ##..........
+  ###.........
+  .###........
+  ..###.......
+  ...###......
+  ...####.....
+  ....####....
+  .....###....
+  ......###...
+  .......###..
+  ........###.
+  .........#..
+  """
+
+test "a diagonal sprite gets its smallest outline of four or five corners" with scenarios {
+  blank = ".........\n"
+  spark: List<Text> = ["{blank}........#\n{blank.repeat(8)}", "{blank.repeat(8)}..#......\n{blank}"]
+  with_tool(() => {
+    expect_outlines(run_on([(1, [sword(128, 3, 5)])], "-b 4 -c 0"), ["6,0 128,122 122,128 0,6"])
+    expect_outlines(run_on([(1, [sword(32, 2, 3)])], "-b 4 -c 4"), ["4,0 32,28 28,32 0,4"])
+    expect_outlines(run_on([(1, spark)], "-b 4 -c 0"), ["9,0 9,2 3,9 0,9"])
+    expect_outlines(run_on([(3, [wand])], "-b 4 -c 4"), ["17,0 20,2 2,20 0,17"])
+    expect_outlines(run_on([(1, [club])], "-b 5 -c 1"), ["0,0 6,0 12,12 9,12 0,3"])
+  })
+}
+
+test "a sword makes do with four corners, and leaves a coin eight" with scenarios {
+  with_tool(() => {
+    ended = run_on([(1, [sword(20, 2, 3)]), (40, [coin])], "-b 12 -c 4")
+    expect_outlines(ended, ["4,0 20,16 16,20 0,4", coin_octagon])
+    expect ended.stdout.contains("992.0 of 7680.0") and ended.stdout.contains("corners: 352.0")
+  })
+}
