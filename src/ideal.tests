@@ -116,3 +116,28 @@ pub fn ellipses() -> List<Mask> {
     Mask { width, rows }
   })
 }
+
+// A stick with round ends, 2 to 5 pixels thick, from near one corner to near the opposite one.
+fn stick(edit rng: random.Rng, sides: [Size]) -> Mask {
+  width = sides[rng.below(sides.size)]
+  height = sides[rng.below(sides.size)]
+  radius = 1.0 + 1.5 * rng.float()
+  margins = List.filled_by(4, _ => 5.0 * rng.float())
+  across = F64(width) - margins[0] - margins[2]
+  down = F64(height) - margins[1] - margins[3]
+  is_mirrored = rng.below(2) == 0
+
+  rows = List.filled_by(height, row => List.filled_by(width, column => {
+    x = F64(if is_mirrored { width - 1 - column } else { column }) + 0.5 - margins[0]
+    y = F64(row) + 0.5 - margins[1]
+    along = ((x * across + y * down) / (across * across + down * down)).clamp(0.0, 1.0)
+    (x - along * across).powi(2) + (y - along * down).powi(2) <= radius * radius
+  }))
+
+  Mask { width, rows }
+}
+
+pub fn sticks(count: Size, sides: [Size], seed: u32 = 1) -> List<Mask> {
+  var rng = random.new(seed)
+  List.filled_by(count, _ => stick(edit rng, sides))
+}

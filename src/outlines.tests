@@ -91,6 +91,7 @@ fn extent(visible: [Bool]) -> Int {
 data Looseness {
   possible: Int = 0,  // how many shapes have such an outline
   missed: Int = 0,    // how many of those got none
+  needed: Int = 0,    // the half pixels of the smallest outlines for the rest
   excess: Int = 0,    // the half pixels that the rest could have done without
   worst: Int = 0,     // the largest excess, in thousandths of the smallest outline
 }
@@ -108,6 +109,7 @@ fn looseness(shapes: [Mask], most: Size) -> List<Looseness> {
       edit tally = by_limit[limit]
       tally.possible += 1
       if best is some(outline) {
+        tally.needed += smallest
         tally.excess += outline.area - smallest
         tally.worst = max(tally.worst, (outline.area - smallest) * 1000 / smallest)
       } else {
@@ -239,4 +241,31 @@ test "a sprite has a triangle whenever one on its border holds it" (
 fn matches_border_triangle(found: [Outline], mask: Mask) -> Bool {
   smallest = ideal.smallest_on_border(mask, 3)[3] else return true
   found[0].corners.size == 3 and found[0].area <= smallest
+}
+
+fn expect_within_a_tenth(stick: Mask, smallest: [Int?]) {
+  shape = merged([stick])
+  found = candidates(shape)
+  expect found.all(outline => safety.is_safe(outline.corners, shape))
+  for budget in 4..=6 {
+    expect smallest[budget] is some(area) and area_within(found, budget) * 100 <= area * 110
+  }
+}
+
+test "a small stick is within 10% of its smallest outline" (seed: u32) {
+  stick = ideal.sticks(1, [16, 24, 32], seed)[0]
+  expect_within_a_tenth(stick, ideal.smallest_areas(stick, 6))
+}
+
+test "a large stick is within 10% of its smallest outline on the border" (seed: u32) {
+  stick = ideal.sticks(1, [48, 64, 100, 128], seed)[0]
+  expect_within_a_tenth(stick, ideal.smallest_on_border(stick, 6))
+}
+
+test "100 small sticks are within 2% of their smallest outlines in all, and 10% at worst" {
+  set_time_limit(120s)
+  for tally in looseness(ideal.sticks(100, [16, 24, 32]), 6)[4..] {
+    expect tally.possible == 100 and tally.missed == 0
+    expect tally.excess * 100 <= tally.needed * 2 and tally.worst < 100
+  }
 }
