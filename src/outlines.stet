@@ -54,8 +54,12 @@ pub fn candidates(silhouette: Silhouette) -> List<Outline> {
 
   var search = Search { bounds: silhouette.rectangle() }
   for outline in extended { search.record(outline) }
-  for corners in boxes.cut_boxes(hull) { search.record(Outline(corners)) }
-  for corners in refinements.refined(Hull(hull), search.bounds) { search.record(Outline(corners)) }
+
+  starts = extended.map(outline => outline.corners) + boxes.cut_boxes(hull)
+  for corners in refinements.refined(starts, Hull(hull), search.bounds) {
+    search.record(Outline(corners))
+  }
+
   search.improving_outlines()
 }
 

@@ -1,22 +1,32 @@
-// Looks for tight triangles. It starts from the smallest ones on the sprite's border, and moves
-// their corners.
+// Looks for tight outlines with few corners. It starts from given outlines and from those on the
+// sprite's border, and moves their corners. Then it tries the best with a corner more or less.
 import ./borders
 import ./geometry { Point, Rectangle }
 import ./hulls { Hull }
 import ./moves { Mover }
 
+// It's what games can afford, and extending edges does well with many more.
+const most_corners = 8
+
 // Moves can get stuck, and the smallest start isn't always the one that ends up smallest.
 const shortlist_size = 8
 
-// Returns a few outlines for each number of corners.
-pub fn refined(hull: Hull, bounds: Rectangle) -> List<List<Point>> {
-  var on_border = Shortlist {}
-  borders.for_each_outline(hull, bounds, corners => {
-    if corners.size == 3 { on_border.offer(corners) }
-  })
+// Varying the rest of a shortlist too takes much longer, and seldom finds anything.
+const varied_count = 3
 
-  var mover = Mover(hull, bounds)
-  on_border.all().map(corners => mover.tightened(corners))
+// Returns a few outlines for each number of corners.
+pub fn refined(starts: [List<Point>], hull: Hull, bounds: Rectangle) -> List<List<Point>> {
+  var on_border = Shortlist {}
+  borders.for_each_outline(hull, bounds, corners => on_border.offer(corners))
+
+  var mover = Mover(hull, bounds), tight = Shortlist {}
+  for corners in starts.filter(start => start.size <= most_corners) + on_border.all() {
+    tight.offer(mover.tightened(corners))
+  }
+
+  for size in 3..most_corners { tight.vary(size, 1, edit mover) }
+  for size in reverse 4..most_corners + 1 { tight.vary(size, -1, edit mover) }
+  tight.all()
 }
 
 // The smallest few outlines with each number of corners, smallest first.
@@ -32,3 +42,14 @@ fn Shortlist.offer(edit self, take corners: List<Point>) {
 }
 
 fn Shortlist.all(self) -> List<List<Point>> { @by_corners.values().flat_map(rivals => rivals) }
+
+// Offers what the best outlines of this size become if they gain or lose a corner, at each place.
+fn Shortlist.vary(edit self, size: Size, change: Int, edit mover: Mover) {
+  originals = copy @by_corners.get(size) else return
+  for corners in originals.first_items(varied_count) {
+    for first in 0..size {
+      varied = mover.with_new_edge(corners, first, 2 - change) else continue
+      @offer(mover.tightened(varied))
+    }
+  }
+}
