@@ -37,6 +37,19 @@ test "a sprite that never appears gets no spare corners" {
   expect corner_counts([sprite_of(disc(32), 0)], 99, 0) == [4]
 }
 
+test "a lone pixel that never appears keeps its box, if it's run alone at no cost" {
+  sprites = [sprite_of(drawn("... .#. ..."), 0)]
+  expect choose_outlines(sprites, Terms { budget: each(4, 99), corner_cost: 0 })
+    == [Outline(points([(1, 1), (2, 1), (2, 2), (1, 2)]))]
+}
+
+test "otherwise a sprite that never appears takes a triangle" {
+  pixel = sprite_of(drawn("... .#. ..."), 0)
+  expect corner_counts([pixel], 3, 0) == [3] and corner_counts([pixel], 99, 1) == [3]
+  expect corner_counts([pixel, pixel], 99, 0) == [3, 3]
+  expect corner_counts([sprite_of(drawn("##. #.. ..."), 0)], 99, 0) == [3]
+}
+
 test "a budget has to cover every sprite's simplest outline" {
   sprites = [sprite_of(drawn("#")), sprite_of(drawn("##. #.. ..."))]
   expect corner_counts(sprites, 6, 1) fails BudgetTooSmall { needed: 7 }
