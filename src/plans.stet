@@ -45,6 +45,16 @@ pub fn choose_outlines(sprites: [Sprite], terms: Terms) -> List<Outline> {
     }
   }
 
+  // Run alone at no cost, a sprite gets no more area than extending edges would give it. For one
+  // that never appears, that's the outline with the fewest corners.
+  claim if sprites.size == 1 and terms.corner_cost == 0 {
+    every i, outline in outlines.by_extending(sprites[0].silhouette) {
+      if outline.corners.size <= terms.budget and (i == 0 or sprites[0].appearances > 0) {
+        succeeds and result[0].area <= outline.area
+      }
+    }
+  }
+
   // Each outline is safe to draw with, in every frame that was merged into its sprite.
   claim if succeeds {
     every i, outline in result {
