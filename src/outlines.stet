@@ -53,10 +53,16 @@ pub fn candidates(silhouette: Silhouette) -> List<Outline> {
   if hull.is_empty() { return extended }
 
   var search = Search { bounds: silhouette.rectangle() }
-  for outline in extended { search.record(outline) }
+  for at, outline in extended {
+    invariant every i in 0..at { search.matches(extended[i]) }
+
+    search.record(outline)
+  }
 
   starts = extended.map(outline => outline.corners) + boxes.cut_boxes(hull)
   for corners in refinements.refined(starts, Hull(hull), search.bounds) {
+    invariant every outline in extended { search.matches(outline) }
+
     search.record(Outline(corners))
   }
 
@@ -98,6 +104,11 @@ type Search {
   apexes: Map<Gap, Point?> = Map(),
 }
   claim every count, outline in @smallest_by_corners { outline.corners.size == count }
+
+// It has an outline with as many corners, and no more area.
+spec fn Search.matches(self, outline: Outline) -> Bool {
+  @smallest_by_corners.get(outline.corners.size) is some(best) and best.area <= outline.area
+}
 
 // A way to remove a corner from `beam[parent]`, and the area that the outline would then have.
 data Removal { parent: Size, apex: Point, area: HalfPixels }
