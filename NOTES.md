@@ -37,7 +37,8 @@
 - An outline of three or four corners costs nothing extra, so a blank margin is trimmed for free. Only
   a triangle may be larger than the box around the visible pixels, where that frees a corner or the
   sprite never appears.
-- A sprite with no appearances gets the outline with the fewest corners.
+- A sprite with no appearances gets the outline with the fewest corners, except that it takes a fourth
+  where a triangle would break rule 8.
 - Four corners for each sprite are always enough. Fewer will do only where triangles are found.
 - Where two sprites would gain the same from a corner, the one listed later gets it.
 - Names have to be unique and not blank. An unknown field in sprites.json is refused.

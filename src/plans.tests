@@ -83,6 +83,21 @@ test "every plan keeps the spec's rules" (
   }
 }
 
+test "run alone at no cost, a sprite gets no more area than from extending edges" (
+  pixels: Pixels,
+  appearances: Few,
+  spare: Few,
+) {
+  sprite = sprite_of(merged([small_mask(pixels)]), appearances)
+  terms = Terms { budget: 3 + spare, corner_cost: 0 }
+  affordable =
+    outlines.by_extending(sprite.silhouette).filter(outline => outline.corners.size <= terms.budget)
+  extended = if appearances == 0 { affordable.first() } else { affordable.last() }
+  if extended is some(outline) {
+    expect choose_outlines([sprite], terms)[0].area <= outline.area
+  }
+}
+
 test "a refusal names the smallest budget that's accepted" (
   shapes: [Pixels; 3],
   too_few: Few,
