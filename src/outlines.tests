@@ -121,31 +121,20 @@ fn looseness(shapes: [Mask], most: Size) -> List<Looseness> {
   by_limit
 }
 
-// The limits in these two tests are what the search does today. Lower them when it gets better.
-test "scattered pixels get outlines that are close to the smallest possible" {
+test "200 scatters of pixels get the smallest outlines possible" {
   found = looseness(ideal.scatters(200), 8)[3..]
-  limits = [
-    Looseness { possible: 58, missed: 38, excess: 21, worst: 296 },
-    Looseness { possible: 200, excess: 180, worst: 500 },
-    Looseness { possible: 200, excess: 23, worst: 108 },
-    Looseness { possible: 200, excess: 6, worst: 28 },
-    Looseness { possible: 200, excess: 2, worst: 21 },
-    Looseness { possible: 200 },
-  ]
-
-  for i, limit in limits {
-    expect found[i].possible == limit.possible and found[i].missed <= limit.missed
-    expect found[i].excess <= limit.excess and found[i].worst <= limit.worst
-  }
+  expect found.map(each => each.possible) == [58, 200, 200, 200, 200, 200]
+  expect found.all(each => each.missed == 0 and each.excess == 0)
 }
 
+// The limits here are what the search does today. Lower them when it gets better.
 test "ellipses get outlines that are close to the smallest possible" {
   shapes = ideal.ellipses()
   expect shapes.all(shape => merged([shape]).hull().size > beam_corners)
 
   found = looseness(shapes, 24)[4..]
   expect found.all(each => each.possible == shapes.size and each.missed == 0 and each.worst <= 5)
-  expect found.sum(each => each.excess) <= 32
+  expect found.sum(each => each.excess) <= 20
 }
 
 // The area that a sprite gets if it's run alone, with this budget and no corner cost.
@@ -221,6 +210,19 @@ test "no round sprite gets more area than its cut box" (
   expect_within_cut_boxes(oval(width, height, margin))
 }
 
+// The savings are in thousandths, for four to eight corners.
+test "large discs save what README.md says" {
+  (radius, size, savings) =
+    each((500, 1024, [46, 96, 144, 178, 209]), (2000, 4096, [46, 97, 147, 179, 210]))
+  shape = oval(2 * radius, 2 * radius, size / 2 - radius)
+  found = candidates(shape)
+  for cuts, saving in savings {
+    area = area_within(found, 4 + cuts)
+    expect area <= cut_box_area(shape, cuts)
+    expect (1000.0 - 500.0 * F64(area) / F64(size * size)).round() >= F64(saving)
+  }
+}
+
 test "no scatter of pixels gets more area than its cut box" (pixels: Pixels) {
   expect_within_cut_boxes(merged([small_mask(pixels)]))
 }
@@ -262,10 +264,10 @@ test "a large stick is within 10% of its smallest outline on the border" (seed: 
   expect_within_a_tenth(stick, ideal.smallest_on_border(stick, 6))
 }
 
-test "100 small sticks are within 2% of their smallest outlines in all, and 10% at worst" {
+test "100 small sticks are within 0.1% of their smallest outlines in all, and 1.1% at worst" {
   set_time_limit(120s)
   for tally in looseness(ideal.sticks(100, [16, 24, 32]), 6)[4..] {
     expect tally.possible == 100 and tally.missed == 0
-    expect tally.excess * 100 <= tally.needed * 2 and tally.worst < 100
+    expect tally.excess * 1000 < tally.needed and tally.worst < 11
   }
 }

@@ -162,9 +162,8 @@ fn ideal_gain(shapes: [Mask], appearances: [Size], terms: Terms) -> Int {
   gains.values().max() else panic("the budget fits every rectangle")
 }
 
-// The shortfalls are today's, of about 14,000 half pixels. Lower them when the search gets better.
-test "a plan gains nearly as much as any outlines could" {
-  (corners, corner_cost, shortfall) = each((88, 0, 586), (110, 3, 6), (150, 1, 0))
+test "a plan for scatters and ellipses gains as much as any outlines could" {
+  (corners, corner_cost) = each((88, 0), (110, 3), (150, 1))
   shapes = ideal.scatters(20) + ideal.ellipses()[..2]
   appearances = List.filled_by(shapes.size, i => Size(1 + i * 7 % 10))
   sprites = List.filled_by(shapes.size, i => sprite_of(merged([shapes[i]]), appearances[i]))
@@ -177,5 +176,5 @@ test "a plan gains nearly as much as any outlines could" {
       - drawing_time(sprites[i], outline, corner_cost)
   }
 
-  expect 0 <= ideal_gain(shapes, appearances, terms) - gain <= shortfall
+  expect gain == ideal_gain(shapes, appearances, terms)
 }
