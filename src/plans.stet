@@ -70,6 +70,8 @@ pub fn choose_outlines(sprites: [Sprite], terms: Terms) -> List<Outline> {
 
   ladders = sprites.map(sprite => sprite.ladder(terms.corner_cost))
   needed = ladders.sum(ladder => ladder[0].corners.size)
+
+  // Each outline of a rival plan has a rung that's as good.
   prove every rival: List<Outline> {
     if keeps_terms(sprites, rival, terms)
         and (every i, outline in rival {
@@ -79,6 +81,7 @@ pub fn choose_outlines(sprites: [Sprite], terms: Terms) -> List<Outline> {
     }
   }
 
+  // So no rival fits a budget that's refused.
   prove every rival: List<Outline> {
     if are_matched(sprites, ladders, rival, terms.corner_cost) {
       needed <= rival.sum(outline => outline.corners.size)
