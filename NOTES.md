@@ -1,21 +1,10 @@
 # Notes
 
 ## Open questions about the spec
-- **May an outline have dents?** The spec doesn't say. Outlines are convex here, so a game can draw
-  each as a triangle fan. The empty area between a star's arms isn't saved.
-- **What does a corner cost?** The user says, as a number of pixels. It's paid at each appearance,
-  for each corner beyond the rectangle's four. A triangle earns no refund.
-- **Does a plain rectangle count against the budget?** Yes, as four corners. A budget too small to
-  give every sprite an outline is refused.
-- **What does a sprite with no visible pixel get?** Its plain rectangle. A blank mask may be a bad
-  export, and then any smaller outline would cut the real picture.
-- **Is extending edges tight enough?** It's the spec's method, and with five corners or more it's
-  usually within a few percent of the smallest outline. But it misses many triangles, so a budget under
-  four corners a sprite may be refused though it could be met: one pixel in the middle of 3x3 is
-  refused three corners. And a thin diagonal can get a loose four-cornered outline: pixels 8,1 and 2,8
-  of a 9x10 sprite get an area of 36, where 9,0 9,2 3,9 0,9 has 19.5. README.md has more figures. An
-  exact search for three and four corners would close most of the gap, but isn't the spec's method, and
-  would be slower on large sprites.
+- **Is rule 8 meant for a sprite that never appears?** It's read as written, so yes. Such a sprite
+  otherwise gets its fewest corners, which may be a triangle that's larger than its box. So run alone
+  with no corner cost, one pixel in 3x3 that never appears gets its box, but in any other run a
+  triangle. If the rule isn't meant for it, `plans.is_idle_alone` and its uses can go.
 
 ## Rules that must always hold
 1. No visible pixel is cut off, even partly, in any frame of its animation.
@@ -31,6 +20,12 @@
    `outlines.by_extending` alone, which must never get looser.
 
 ## Other rules that a user would notice
+- Outlines are convex, so a game can draw each as a triangle fan. The empty area between a star's arms
+  isn't saved.
+- An outline starts at the leftmost of its topmost corners.
+- A triangle earns no refund of the corner cost.
+- A sprite with no visible pixel keeps its plain rectangle. A blank mask may be a bad export, and then
+  any smaller outline would cut the real picture.
 - The corners are shared to maximize the sum of appearances × (area saved − cost of extra corners).
 - A sprite takes more corners only if that leaves it strictly better off. So a polygon that just
   breaks even loses to the rectangle, and some of the budget may go unused.
