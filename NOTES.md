@@ -1,14 +1,11 @@
 # Notes
 
 ## Open questions about the spec
-- **Is rule 8 meant for a sprite that never appears?** It's read as written, so yes. Such a sprite
-  otherwise gets its fewest corners, which may be a triangle that's larger than its box. So run alone
-  with no corner cost, one pixel in 3x3 that never appears gets its box, but in any other run a
-  triangle. If the rule isn't meant for it, `plans.is_idle_alone` and its uses can go.
+None.
 
 ## Rules that must always hold
 1. No visible pixel is cut off, even partly, in any frame of its animation.
-2. An outline never crosses itself.
+2. An outline never crosses or touches itself.
 3. An outline's corners are whole-number points, and it never leaves the sprite's rectangle.
 4. Every sprite gets an outline, and together they have no more corners than the budget.
 5. No sprite gets a polygon that saves less than its extra corners cost.
@@ -16,13 +13,25 @@
 7. A sprite that has visible pixels and appears, run alone with no corner cost and a budget of four or
    more, gets no more area than its cut box. That's the box around its visible pixels, with as many
    corners as the budget allows cut off at 45 degrees, each as deep as the pixels allow, deepest first.
-8. No sprite, run alone with no corner cost, gets more area than it would from the outlines of
-   `outlines.by_extending` alone, which must never get looser.
+8. No sprite that appears, run alone with no corner cost, gets more area than it would from the outlines
+   of `outlines.by_extending` alone, which must never get looser.
+9. A sprite's triangles cover its outline exactly. Each is clockwise and has some area, none overlaps
+   another, and none reaches outside.
+10. Adding `--dents` never lowers the total saved after paying for corners, and never gets a budget
+    refused that's met without it.
 
 ## Other rules that a user would notice
-- Outlines are convex, so a game can draw each as a triangle fan. The empty area between a star's arms
-  isn't saved.
-- An outline starts at the leftmost of its topmost corners.
+- Without `--dents`, outlines are convex, so a game can draw each as a triangle fan.
+- An outline starts at the leftmost of its topmost corners, and no corner lies straight between its
+  neighbors.
+- A dented outline is one loop with no holes, of at most 32 corners. Separate pieces are joined by a neck
+  that never narrows to a point.
+- An inward corner counts and costs like any other. A dented outline is chosen only if it's smaller than
+  every convex one found with no more corners.
+- With `--dents`, where the visible pixels with holes filled form one piece whose edge has at most 32
+  corners and never touches itself, that edge is among the sprite's choices.
+- With `--dents --json`, every sprite has its triangles: each is three positions in the outline in rising
+  order, and the list is sorted. A convex outline gets the fan from its first corner.
 - A triangle earns no refund of the corner cost.
 - A sprite with no visible pixel keeps its plain rectangle. A blank mask may be a bad export, and then
   any smaller outline would cut the real picture.
@@ -32,8 +41,7 @@
 - An outline of three or four corners costs nothing extra, so a blank margin is trimmed for free. Only
   a triangle may be larger than the box around the visible pixels, where that frees a corner or the
   sprite never appears.
-- A sprite with no appearances gets the outline with the fewest corners, except that it takes a fourth
-  where a triangle would break rule 8.
+- A sprite with no appearances gets the outline with the fewest corners, in every run.
 - Four corners for each sprite are always enough. Fewer will do only where triangles are found.
 - Where two sprites would gain the same from a corner, the one listed later gets it.
 - Names have to be unique and not blank. An unknown field in sprites.json is refused.
