@@ -358,3 +358,9 @@ test "a sword makes do with four corners, and leaves a coin eight" with scenario
     expect ended.stdout.contains("992.0 of 7680.0") and ended.stdout.contains("corners: 352.0")
   })
 }
+
+test "a spare sprite that never appears takes a triangle that's larger than its box"
+    with scenarios {
+  spare = "##.....\n".repeat(2) + ".......\n".repeat(5)
+  with_tool(() => expect_outlines(run_on([(0, [spare])], "-b 8 -c 0"), ["0,0 4,0 0,4"]))
+}

@@ -36,22 +36,13 @@ pub fn choose_outlines(sprites: [Sprite], terms: Terms) -> List<Outline> {
     }
   }
 
-  // A sprite takes more corners only if that leaves it strictly better off, or if it's idle and
-  // alone and the simpler outline is larger than any from extending edges.
+  // A sprite takes more corners only if that leaves it strictly better off.
   claim if succeeds {
     every i, outline in result {
       every simpler in outlines.candidates(sprites[i].silhouette) {
         is_worth_more_corners(sprites[i], outline, simpler, terms.corner_cost)
-          or (is_idle_alone(sprites, terms)
-            and simpler.area > outlines.by_extending(sprites[i].silhouette)[0].area)
       }
     }
-  }
-
-  // A sprite that's idle and alone gets no more area than extending edges would give it.
-  claim if succeeds and is_idle_alone(sprites, terms) {
-    simplest = outlines.by_extending(sprites[0].silhouette)[0]
-    if simplest.corners.size <= terms.budget { result[0].area <= simplest.area }
   }
 
   // Each outline is safe to draw with, in every frame that was merged into its sprite.
@@ -61,11 +52,6 @@ pub fn choose_outlines(sprites: [Sprite], terms: Terms) -> List<Outline> {
         if sprites[i].silhouette.covers(frame) { safety.is_safe_for(outline.corners, frame) }
       }
     }
-  }
-
-  if is_idle_alone(sprites, terms) and sprites[0].idle_outline(terms.budget) is some(outline) {
-    sprites[0].check_safety(outline)
-    return [outline]
   }
 
   ladders = sprites.map(sprite => sprite.ladder(terms.corner_cost))
@@ -132,36 +118,6 @@ pub fn choose_outlines(sprites: [Sprite], terms: Terms) -> List<Outline> {
 
 fn Sprite.check_safety(self, outline: Outline) {
   if not safety.is_safe(outline.corners, @silhouette) { panic("an outline is unsafe") }
-}
-
-// The only sprite never appears and corners are free, so no outline gains more than another.
-pub fn is_idle_alone(sprites: [Sprite], terms: Terms) -> Bool {
-  sprites.size == 1 and sprites[0].appearances == 0 and terms.corner_cost == 0
-}
-
-// Such a sprite takes the fewest corners that leave it no larger than its simplest outline from
-// extending edges. It's none if that takes more than `most_corners`.
-fn Sprite.idle_outline(self, most_corners: Size) -> Outline? {
-  claim if result is some(outline) {
-    outline.corners.size <= most_corners and is_no_slower(self, outline, 0)
-  }
-
-  claim if result is some(outline) {
-    limit = outlines.by_extending(@silhouette)[0].area
-    outline.area <= limit and every simpler in outlines.candidates(@silhouette) {
-      is_worth_more_corners(self, outline, simpler, 0) or simpler.area > limit
-    }
-  }
-
-  claim if result is none {
-    simplest = outlines.by_extending(@silhouette)[0]
-    simplest.corners.size > most_corners or not is_no_slower(self, simplest, 0)
-  }
-
-  largest = min(outlines.by_extending(@silhouette)[0].area, @plain_area())
-  found = outlines.candidates(@silhouette)
-  first = try found.first_where(outline => outline.area <= largest)
-  if first.corners.size <= most_corners { first } else { none }
 }
 
 // Each sprite has an outline that pays for its corners, and together they fit the budget.

@@ -37,15 +37,9 @@ test "a sprite that never appears gets no spare corners" {
   expect corner_counts([sprite_of(disc(32), 0)], 99, 0) == [4]
 }
 
-test "a lone pixel that never appears keeps its box, if it's run alone at no cost" {
-  sprites = [sprite_of(drawn("... .#. ..."), 0)]
-  expect choose_outlines(sprites, Terms { budget: each(4, 99), corner_cost: 0 })
-    == [Outline(points([(1, 1), (2, 1), (2, 2), (1, 2)]))]
-}
-
-test "otherwise a sprite that never appears takes a triangle" {
+test "a sprite that never appears takes a triangle, even if it's run alone at no cost" {
   pixel = sprite_of(drawn("... .#. ..."), 0)
-  expect corner_counts([pixel], 3, 0) == [3] and corner_counts([pixel], 99, 1) == [3]
+  expect corner_counts([pixel], each(3, 4, 99), each(0, 1)) == [3]
   expect corner_counts([pixel, pixel], 99, 0) == [3, 3]
   expect corner_counts([sprite_of(drawn("##. #.. ..."), 0)], 99, 0) == [3]
 }
@@ -83,19 +77,23 @@ test "every plan keeps the spec's rules" (
   }
 }
 
-test "run alone at no cost, a sprite gets no more area than from extending edges" (
+test "run alone at no cost, a sprite that appears gets no more area than from extending edges" (
   pixels: Pixels,
-  appearances: Few,
+  more_appearances: Few,
   spare: Few,
 ) {
-  sprite = sprite_of(merged([small_mask(pixels)]), appearances)
+  sprite = sprite_of(merged([small_mask(pixels)]), 1 + more_appearances)
   terms = Terms { budget: 3 + spare, corner_cost: 0 }
-  affordable =
-    outlines.by_extending(sprite.silhouette).filter(outline => outline.corners.size <= terms.budget)
-  extended = if appearances == 0 { affordable.first() } else { affordable.last() }
-  if extended is some(outline) {
+  extended = outlines.by_extending(sprite.silhouette)
+  if extended.last_where(outline => outline.corners.size <= terms.budget) is some(outline) {
     expect choose_outlines([sprite], terms)[0].area <= outline.area
   }
+}
+
+test "a sprite that never appears takes its fewest corners" (pixels: Pixels, corner_cost: Few) {
+  sprite = sprite_of(merged([small_mask(pixels)]), 0)
+  expect choose_outlines([sprite], Terms { budget: 99, corner_cost })
+    == [outlines.candidates(sprite.silhouette)[0]]
 }
 
 test "a refusal names the smallest budget that's accepted" (
