@@ -18,6 +18,21 @@ pub spec fn side(a: Point, b: Point, x: Int, y: Int) -> Int {
   (b.x - a.x) * (y - a.y) - (b.y - a.y) * (x - a.x)
 }
 
+// Whether the segments from a to b and from c to d have no point in common.
+pub fn are_apart(a: Point, b: Point, c: Point, d: Point) -> Bool {
+  max(a.x, b.x) < min(c.x, d.x)
+    or max(c.x, d.x) < min(a.x, b.x)
+    or max(a.y, b.y) < min(c.y, d.y)
+    or max(c.y, d.y) < min(a.y, b.y)
+    or are_on_one_side(a, b, c, d)
+    or are_on_one_side(c, d, a, b)
+}
+
+fn are_on_one_side(a: Point, b: Point, p: Point, q: Point) -> Bool {
+  (first, second) = (turn(a, b, p), turn(a, b, q))
+  (first > 0 and second > 0) or (first < 0 and second < 0)
+}
+
 // Counts around the polygon, so the index may be negative or past the end.
 pub fn corner_at(corners: [Point], index: Int) -> Point { corners[index.floor_mod(corners.size)] }
 

@@ -4,6 +4,15 @@
 pub data Mask { width: Size, rows: List<List<Bool>> }
   where width >= 1 and rows.size >= 1 and every row in rows { row.size == width }
 
+// It's the frame's size, and shows every pixel that the frame does.
+pub spec fn Mask.covers(self, frame: Mask) -> Bool {
+  @width == frame.width and @rows.size == frame.rows.size and every y, row in frame.rows {
+    every x, is_visible in row {
+      if is_visible { @rows[y][x] }
+    }
+  }
+}
+
 pub type MaskError =
   | no_pixels
   | bad_character(line: Int)

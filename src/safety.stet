@@ -1,8 +1,11 @@
 // What makes an outline safe to draw with, and the check that each one passes before it's output.
 // The search only proposes outlines, so it can change without a proof of its own.
-import ./geometry { Point, side, turn }
+import ./geometry { Point, are_apart, side, turn }
 import ./masks { Mask }
 import ./silhouettes { Silhouette, Span, is_in_span }
+import ./windings { Spot, crossing, crossings, winding }
+
+part dented_safety, proofs/safety
 
 pub spec fn is_safe_for(corners: [Point], frame: Mask) -> Bool {
   stays_within(corners, frame.width, frame.rows.size)

@@ -1,4 +1,4 @@
-import ./helpers { drawn, points }
+import ./helpers { drawn, drawn_mask, points }
 
 fn accepts(pairs: [(Int, Int)]) -> Bool { is_safe(points(pairs), drawn("##.. #... .... ....")) }
 
@@ -24,4 +24,33 @@ test "an outline that crosses itself is unsafe, even if it always turns the same
 test "an outline needs three corners" {
   expect not accepts([])
   expect not accepts([(0, 0)])
+}
+
+fn accepts_dented(pairs: [(Int, Int)]) -> Bool {
+  is_safe_with_dents(points(pairs), drawn_mask("#..# #... .... ...."))
+}
+
+test "a dented outline may touch the pixels and the rectangle" {
+  expect accepts_dented([(0, 0), (1, 0), (1, 2), (3, 0), (4, 0), (4, 4), (0, 4)])
+}
+
+test "a dent that clips a pixel's corner is unsafe" {
+  expect not accepts_dented([(0, 0), (2, 2), (3, 0), (4, 0), (4, 4), (0, 4)])
+}
+
+test "a dented outline that leaves out a whole piece is unsafe" {
+  expect not accepts_dented([(0, 0), (1, 0), (1, 2), (4, 2), (4, 4), (0, 4)])
+}
+
+test "a dented outline that touches or crosses itself is unsafe" {
+  expect accepts_dented([(0, 0), (1, 0), (2, 3), (3, 0), (4, 0), (4, 4), (0, 4)])
+  expect not accepts_dented([(0, 0), (1, 0), (2, 4), (3, 0), (4, 0), (4, 4), (0, 4)])
+  expect not accepts_dented([(0, 0), (1, 0), (2, 4), (3, 0), (4, 0), (4, 3), (0, 3)])
+}
+
+test "a dented outline has to run clockwise, turn at each corner and stay in the rectangle" {
+  expect not accepts_dented([(0, 0), (0, 4), (4, 4), (4, 0)])
+  expect not accepts_dented([(0, 0), (2, 0), (4, 0), (4, 4), (0, 4)])
+  expect not accepts_dented([(0, 0), (1, 0), (2, 3), (3, 0), (4, 0), (4, 5), (0, 4)])
+  expect not accepts_dented([])
 }
