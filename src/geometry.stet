@@ -33,6 +33,11 @@ fn are_on_one_side(a: Point, b: Point, p: Point, q: Point) -> Bool {
   (first > 0 and second > 0) or (first < 0 and second < 0)
 }
 
+// Whether the point is inside the clockwise triangle a, b, c, or on one of its edges.
+pub fn is_in_triangle(point: Point, a: Point, b: Point, c: Point) -> Bool {
+  turn(a, b, point) >= 0 and turn(b, c, point) >= 0 and turn(c, a, point) >= 0
+}
+
 // Counts around the polygon, so the index may be negative or past the end.
 pub fn corner_at(corners: [Point], index: Int) -> Point { corners[index.floor_mod(corners.size)] }
 

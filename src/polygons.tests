@@ -44,3 +44,21 @@ pub fn crosses_itself(corners: [Point]) -> Bool {
 
   false
 }
+
+// The triangles are in order, are clockwise, and add up to the outline's area. In each pixel of a
+// sprite of this size, a point that's on no edge is in one of them just if it's in the outline.
+pub fn is_split_into(corners: [Point], triangles: [(Int, Int, Int)], size: Size) -> Bool {
+  pieces = triangles.map(((i, j, k)) => [corners[i], corners[j], corners[k]])
+  for pixel in 0..size * size {
+    (x, y) = (F64(pixel % size) + 0.3183, F64(pixel / size) + 0.5772)
+    if pieces.count(piece => surrounds(piece, x, y)) != Int(surrounds(corners, x, y)) {
+      return false
+    }
+  }
+
+  triangles.size == corners.size - 2
+    and triangles.is_sorted()
+    and triangles.all(((i, j, k)) => i < j < k)
+    and pieces.all(piece => shoelace(piece) > 0)
+    and pieces.sum(piece => shoelace(piece)) == shoelace(corners)
+}
