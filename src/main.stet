@@ -1,4 +1,4 @@
-// sprite-outlines FOLDER --budget CORNERS --corner-cost PIXELS [--json]
+// sprite-outlines FOLDER --budget CORNERS --corner-cost PIXELS [--dents] [--json]
 import cli
 import io
 import system
@@ -12,6 +12,7 @@ data Options {
   folder: cli.File,
   budget: Size,       // the most corners that all the outlines may have together
   corner_cost: Size,  // what each corner beyond four costs, in pixels drawn
+  dents: Bool,        // let outlines turn inward, and give their triangles in the JSON
   json: Bool,         // print JSON in place of a table
 }
 
@@ -26,8 +27,9 @@ claim never uses Stdout except [cli.read, cli.report, io.write_stdout]
 
 claim before io.write_stdout(output) {
   not io.write_stdout called and any cli.read<Options>(_, _, _, _, _) returned options {
-    any make_report(folder, terms) returned report {
+    any make_report(folder, terms, allows_dents) returned report {
       folder == options.folder.path()
+        and allows_dents == options.dents
         and terms.budget == options.budget
         and terms.corner_cost == options.corner_cost
         and output == if options.json { report.as_json() } else { report.as_table() }
@@ -44,7 +46,7 @@ spec fn wraps(entry: Entry, folder: Path, animation: manifest.Animation) -> Bool
   }
 }
 
-fn make_report(folder: Path, terms: Terms) -> Report {
+fn make_report(folder: Path, terms: Terms, allows_dents: Bool) -> Report {
   // No visible pixel is cut off, in any frame that the list names.
   claim if succeeds {
     any manifest.load_manifest(from) returned listed {
@@ -56,19 +58,23 @@ fn make_report(folder: Path, terms: Terms) -> Report {
 
   // The report is of the plan that was chosen for the folder's sprites, on these terms.
   claim if succeeds {
-    any manifest.load_sprites(from) returned sprites {
-      from == folder and result.describes(sprites, plans.choose_outlines(sprites, terms), terms)
+    any manifest.load_sprites(from, with_dents) returned sprites {
+      from == folder
+        and with_dents == allows_dents
+        and result.describes(sprites, plans.choose_outlines(sprites, terms), terms)
     }
   }
 
   // Only the plan can find the budget too small.
   claim if fails plans.BudgetTooSmall(_) {
-    any manifest.load_sprites(from) returned sprites {
-      from == folder and plans.choose_outlines(sprites, terms) fails plans.BudgetTooSmall(_)
+    any manifest.load_sprites(from, with_dents) returned sprites {
+      from == folder
+        and with_dents == allows_dents
+        and plans.choose_outlines(sprites, terms) fails plans.BudgetTooSmall(_)
     }
   }
 
-  sprites = manifest.load_sprites(folder)
+  sprites = manifest.load_sprites(folder, allows_dents)
   Report(sprites, plans.choose_outlines(sprites, terms), terms)
 }
 
@@ -83,7 +89,7 @@ fn main() -> u8 {
 
   options = cli.read<Options>("sprite-outlines") catch e { return cli.report(e) }
   terms = Terms { budget: options.budget, corner_cost: options.corner_cost }
-  report = make_report(options.folder.path(), terms) catch failure {
+  report = make_report(options.folder.path(), terms, options.dents) catch failure {
     return match failure {
       plans.BudgetTooSmall(e) => report_error(
         1,

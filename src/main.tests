@@ -364,3 +364,25 @@ test "a spare sprite that never appears takes a triangle that's larger than its 
   spare = "##.....\n".repeat(2) + ".......\n".repeat(5)
   with_tool(() => expect_outlines(run_on([(0, [spare])], "-b 8 -c 0"), ["0,0 4,0 0,4"]))
 }
+
+test "with dents, a rectangle gets a fan, and a ring's middle stays inside" with scenarios {
+  hoop = "........\n.######.\n.#....#.\n.#....#.\n.######.\n........\n"
+  with_tool(() => {
+    stdout = `{"sprites":[{"name":"0","width":8,"height":6,"appearances":1,`
+      + `"is_plain_rectangle":false,"area":24.0,"saved":24.0,"outline":[[1,1],[7,1],[7,5],[1,5]],`
+      + `"triangles":[[0,1,2],[0,2,3]]},{"name":"1","width":3,"height":2,"appearances":1,`
+      + `"is_plain_rectangle":true,"area":6.0,"saved":0.0,"outline":[[0,0],[3,0],[3,2],[0,2]],`
+      + `"triangles":[[0,1,2],[0,2,3]]}],`
+      + `"total":{"budget":24,"corners":8,"plain_area":54.0,"saved":24.0,"net_saved":24.0}}`
+      + "\n"
+    expect run_on([(1, [hoop]), (1, ["...\n..."])], "-b 24 -c 0 --dents --json")
+      == CommandResult { stdout }
+  })
+}
+
+test "with dents, a frame of another size is still refused" with scenarios {
+  with_tool(() => {
+    write_file("art/sprites.json", sample.replace("b.pgm", "small.txt"))
+    expect run_command("art -b 9 -c 1 --dents") == refusal(2, Mistake.other_size.message)
+  })
+}

@@ -21,24 +21,25 @@ pub data BadInput { file: Text, problem: Text }
 
 // The sprite has the animation's name and appearances, and covers each of its frames as it was
 // read.
-spec fn is_loaded(folder: Path, animation: Animation, sprite: Sprite) -> Bool {
+spec fn is_loaded(folder: Path, animation: Animation, allows_dents: Bool, sprite: Sprite) -> Bool {
   sprite.name == animation.name
     and sprite.appearances == animation.appearances
-    and every file in animation.frames { covers_file(sprite.silhouette, folder, file) }
+    and sprite.allows_dents() == allows_dents
+    and every file in animation.frames { covers_file(sprite, folder, file) }
 }
 
-spec fn covers_file(silhouette: Silhouette, folder: Path, file: Str) -> Bool {
+spec fn covers_file(sprite: Sprite, folder: Path, file: Str) -> Bool {
   any load_mask(from, name) returned frame {
-    from == folder and name == file and silhouette.covers(frame)
+    from == folder and name == file and sprite.covers(frame)
   }
 }
 
-pub fn load_sprites(folder: Path) -> List<Sprite> {
+pub fn load_sprites(folder: Path, allows_dents: Bool) -> List<Sprite> {
   claim if succeeds {
     any load_manifest(from) returned manifest {
-      from == folder
-        and result.size == manifest.sprites.size
-        and every i, sprite in result { is_loaded(folder, manifest.sprites[i], sprite) }
+      from == folder and result.size == manifest.sprites.size and every i, sprite in result {
+        is_loaded(folder, manifest.sprites[i], allows_dents, sprite)
+      }
     }
   }
 
@@ -53,15 +54,17 @@ pub fn load_sprites(folder: Path) -> List<Sprite> {
   var sprites = List<Sprite>(), names = Set<Text>()
   for at, animation in manifest.sprites {
     invariant sprites.size == at
-    invariant every i, sprite in sprites { is_loaded(folder, manifest.sprites[i], sprite) }
+    invariant every i, sprite in sprites {
+      is_loaded(folder, manifest.sprites[i], allows_dents, sprite)
+    }
 
-    Animation { name, frames, appearances } = animation
+    name = animation.name
     if names.has(name) {
       fail bad_manifest("two sprites are named {json.quote(name)}")
     }
 
     names.add(name)
-    sprites.push(Sprite { name, appearances, silhouette: load_silhouette(folder, frames) })
+    sprites.push(load_sprite(folder, animation, allows_dents))
   }
 
   if not reports.can_count(sprites) {
@@ -88,16 +91,21 @@ fn manifest_path(folder: Path) -> Path { "{folder}/sprites.json" }
 fn bad_manifest(problem: Str) -> BadInput { BadInput { file: "sprites.json", problem } }
 
 // Merges each mask as it's read, so a long animation takes no more memory than a short one.
-fn load_silhouette(folder: Path, frames: Frames) -> Silhouette {
-  claim if succeeds {
-    every file in frames { covers_file(result, folder, file) }
-  }
+fn load_sprite(folder: Path, animation: Animation, allows_dents: Bool) -> Sprite {
+  claim if succeeds { is_loaded(folder, animation, allows_dents, result) }
 
+  Animation { name, frames, appearances } = animation
   first = load_mask(folder, frames[0])
   var silhouette = Silhouette.blank(first.width, first.rows.size)
   add_frame(edit silhouette, first, frames[0])
-  for file in frames[1..] { add_frame(edit silhouette, load_mask(folder, file), file) }
-  silhouette
+  var mask = if allows_dents { some(first) } else { none }
+  for file in frames[1..] {
+    frame = load_mask(folder, file)
+    add_frame(edit silhouette, frame, file)
+    if mask is some(earlier) { mask = earlier.merged_with(frame) }
+  }
+
+  Sprite { name, appearances, silhouette, mask }
 }
 
 fn add_frame(edit silhouette: Silhouette, frame: Mask, file: Str) {

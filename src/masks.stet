@@ -13,6 +13,26 @@ pub spec fn Mask.covers(self, frame: Mask) -> Bool {
   }
 }
 
+// Shows each pixel that either mask does.
+pub fn Mask.merged_with(self, frame: Mask) -> Mask {
+  require frame.width == @width and frame.rows.size == @rows.size
+  claim result.covers(frame)
+  claim every earlier: Mask {
+    if @covers(earlier) { result.covers(earlier) }
+  }
+
+  rows = List.filled_by(@rows.size, y => merged_row(@rows[y], frame.rows[y]))
+  Mask { width: @width, rows }
+}
+
+fn merged_row(row: [Bool], other: [Bool]) -> List<Bool> {
+  require other.size == row.size
+  claim result.size == row.size
+    and every x, is_visible in result { is_visible == (row[x] or other[x]) }
+
+  List.filled_by(row.size, x => row[x] or other[x])
+}
+
 pub type MaskError =
   | no_pixels
   | bad_character(line: Int)

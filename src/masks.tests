@@ -60,3 +60,7 @@ test "every format gives the same mask" (
   expect parse(plain) == expected
   expect parse(raw) == expected
 }
+
+test "merged masks show the pixels of both, and keep the gaps between them" {
+  expect parse("#..\n#..").merged_with(parse("#.#\n...")) == parse("#.#\n#..")
+}

@@ -8,7 +8,21 @@ import ./silhouettes { Silhouette }
 
 part proofs/plans
 
-pub data Sprite { name: Text, appearances: Size, silhouette: Silhouette }
+pub data Sprite {
+  name: Text,
+  appearances: Size,
+  silhouette: Silhouette,
+
+  // The visible pixels of all frames. They take far more memory than the silhouette, so they're
+  // only kept if the outline may have dents.
+  mask: Mask? = none,
+}
+
+pub fn Sprite.allows_dents(self) -> Bool { @mask is not none }
+
+pub spec fn Sprite.covers(self, frame: Mask) -> Bool {
+  @silhouette.covers(frame) and if @mask is some(mask) { mask.covers(frame) }
+}
 
 pub fn Sprite.plain_area(self) -> HalfPixels { 2 * @silhouette.width * @silhouette.rows.size }
 

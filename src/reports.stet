@@ -4,6 +4,7 @@ import unicode
 import ./geometry { HalfPixels, Point }
 import ./outlines { Outline }
 import ./plans { Sprite, Terms }
+import ./triangles { Triangle }
 
 pub type Pixels = Decimal(1)
 
@@ -26,6 +27,7 @@ pub data Entry {
   area: Pixels,
   saved: Pixels,
   outline: List<(Int, Int)>,
+  triangles: List<Triangle>?,  // left out unless dents are allowed
 }
 
 // Its areas count every appearance of every sprite.
@@ -52,6 +54,8 @@ pub spec fn Entry.describes(self, sprite: Sprite, outline: Outline) -> Bool {
     and @is_plain_rectangle == (plans.area_saved(sprite, outline) == 0)
     and is_amount(@area, geometry.enclosed_area(outline.corners))
     and is_amount(@saved, plans.area_saved(sprite, outline))
+    and (@triangles is not none) == sprite.allows_dents()
+    and if @triangles is some(listed) { triangles.cover_exactly(listed, outline.corners) }
 }
 
 pub spec fn Report.describes(self, sprites: [Sprite], plan: [Outline], terms: Terms) -> Bool {
@@ -85,6 +89,7 @@ pub fn Report.new(sprites: [Sprite], chosen: [Outline], terms: Terms) -> Report 
       area: pixels(outline.area),
       saved: pixels(saved),
       outline: outline.corners.map(corner => (corner.x, corner.y)),
+      triangles: if sprite.allows_dents() { triangles.split(outline.corners) } else { none },
     })
 
     total.corners += outline.corners.size
