@@ -38,10 +38,18 @@ claim before io.write_stdout(output) {
 }
 
 // The entry has the animation's name, and its corners are safe for each frame as it was read.
-spec fn wraps(entry: Entry, folder: Path, animation: manifest.Animation) -> Bool {
+spec fn wraps(
+  entry: Entry,
+  folder: Path,
+  animation: manifest.Animation,
+  allows_dents: Bool,
+) -> Bool {
   entry.name == animation.name and every file in animation.frames {
     any manifest.load_mask(from, name) returned frame {
-      from == folder and name == file and safety.is_safe_for(entry.corners(), frame)
+      from == folder
+        and name == file
+        and (safety.is_safe_for(entry.corners(), frame)
+          or (allows_dents and safety.is_safe_with_dents_for(entry.corners(), frame)))
     }
   }
 }
@@ -52,7 +60,9 @@ fn make_report(folder: Path, terms: Terms, allows_dents: Bool) -> Report {
     any manifest.load_manifest(from) returned listed {
       from == folder
         and result.sprites.size == listed.sprites.size
-        and every i, entry in result.sprites { wraps(entry, folder, listed.sprites[i]) }
+        and every i, entry in result.sprites {
+          wraps(entry, folder, listed.sprites[i], allows_dents)
+        }
     }
   }
 

@@ -386,3 +386,46 @@ test "with dents, a frame of another size is still refused" with scenarios {
     expect run_command("art -b 9 -c 1 --dents") == refusal(2, Mistake.other_size.message)
   })
 }
+
+fn pipe(width: Size, height: Size) -> Text {
+  "##{".".repeat(width - 2)}\n".repeat(height - 2) + "{"#".repeat(width)}\n".repeat(2)
+}
+
+test "an inward corner counts and costs like any other" with scenarios {
+  with_tool(() => {
+    stdout = """
+      sprite  size  appearances  corners  saved         outline
+      0        8x7            3        6   30.0  53.6%  0,0 2,0 2,5 8,5 8,7 0,7
+
+      Corners used: 6 of 6
+      Pixels saved over all appearances: 90.0 of 168.0 (53.6%)
+      After paying for extra corners: 66.0 (39.3%)
+
+      """
+    expect run_on([(3, [pipe(8, 7)])], "-b 6 -c 4 --dents") == CommandResult { stdout }
+  })
+}
+
+test "a dent that just breaks even loses to the rectangle" with scenarios {
+  with_tool(() => {
+    ended = run_on([(5, ["##..##\n##..##\n######\n######\n"])], "-b 12 -c 1 --dents --json")
+    expect ended.stdout.contains(
+      `"outline":[[0,0],[6,0],[6,4],[0,4]],"triangles":[[0,1,2],[0,2,3]]}`
+    )
+  })
+}
+
+test "a dented outline holds every frame of a turning blade" with scenarios {
+  flat = "........\n".repeat(3) + "########\n".repeat(2) + "........\n".repeat(3)
+  with_tool(() => {
+    ended = run_on([(1, [flat, "...##...\n".repeat(8)])], "-b 20 -c 0 --dents")
+    expect_outlines(ended, ["3,0 5,0 5,3 8,3 8,5 5,5 5,8 3,8 3,5 0,5 0,3 3,3"])
+  })
+}
+
+test "the corner for a dent goes to the sprite that gains the most from it" with scenarios {
+  with_tool(() => {
+    ended = run_on([(10, [pipe(7, 6)]), (1, [pipe(8, 7)])], "-b 11 -c 0 --dents")
+    expect_outlines(ended, ["0,0 2,0 2,4 7,4 7,6 0,6", "0,0 2,0 8,5 8,7 0,7"])
+  })
+}

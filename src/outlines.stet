@@ -69,6 +69,17 @@ pub fn candidates(silhouette: Silhouette) -> List<Outline> {
   search.improving_outlines()
 }
 
+// The candidates, along with each of the others that's smaller than all that have no more corners.
+pub fn with_others(found: [Outline], others: [Outline], bounds: Rectangle) -> List<Outline> {
+  claim is_improving(result)
+  claim every outline in found { has_one_within(result, outline.corners.size, outline.area) }
+
+  var search = Search { bounds }
+  for outline in found { search.record(outline) }
+  for outline in others { search.record(outline) }
+  search.improving_outlines()
+}
+
 // The candidates that come from trimming the margin and from extending the hull's edges.
 pub fn by_extending(silhouette: Silhouette) -> List<Outline> {
   claim is_improving(result)

@@ -1,5 +1,6 @@
 // Chooses an outline for every sprite, within the corner budget.
 import ./budget { Menu }
+import ./dents
 import ./geometry { HalfPixels, enclosed_area }
 import ./masks { Mask }
 import ./outlines { Outline }
@@ -26,6 +27,13 @@ pub spec fn Sprite.covers(self, frame: Mask) -> Bool {
 
 pub fn Sprite.plain_area(self) -> HalfPixels { 2 * @silhouette.width * @silhouette.rows.size }
 
+// Outlines with ever more corners and ever less area.
+fn Sprite.choices(self) -> List<Outline> {
+  convex = outlines.candidates(@silhouette)
+  mask = @mask else return convex
+  outlines.with_others(convex, dents.candidates(mask), @silhouette.rectangle())
+}
+
 pub data Terms {
   budget: Size,       // the most corners that all the outlines may have together
   corner_cost: Size,  // how many pixels could be drawn in the time that an extra corner takes
@@ -43,9 +51,7 @@ pub fn choose_outlines(sprites: [Sprite], terms: Terms) -> List<Outline> {
   // If any choice among the search's outlines keeps the terms, there's a plan that gains as much.
   claim every rival: List<Outline> {
     if keeps_terms(sprites, rival, terms)
-        and (every i, outline in rival {
-          outlines.candidates(sprites[i].silhouette).has(outline)
-        }) {
+        and (every i, outline in rival { sprites[i].choices().has(outline) }) {
       succeeds and plan_gain(sprites, rival, terms) <= plan_gain(sprites, result, terms)
     }
   }
@@ -53,7 +59,7 @@ pub fn choose_outlines(sprites: [Sprite], terms: Terms) -> List<Outline> {
   // A sprite takes more corners only if that leaves it strictly better off.
   claim if succeeds {
     every i, outline in result {
-      every simpler in outlines.candidates(sprites[i].silhouette) {
+      every simpler in sprites[i].choices() {
         is_worth_more_corners(sprites[i], outline, simpler, terms.corner_cost)
       }
     }
@@ -63,7 +69,10 @@ pub fn choose_outlines(sprites: [Sprite], terms: Terms) -> List<Outline> {
   claim if succeeds {
     every i, outline in result {
       every frame: Mask {
-        if sprites[i].silhouette.covers(frame) { safety.is_safe_for(outline.corners, frame) }
+        if sprites[i].covers(frame) {
+          safety.is_safe_for(outline.corners, frame)
+            or (sprites[i].allows_dents() and safety.is_safe_with_dents_for(outline.corners, frame))
+        }
       }
     }
   }
@@ -74,9 +83,7 @@ pub fn choose_outlines(sprites: [Sprite], terms: Terms) -> List<Outline> {
   // Each outline of a rival plan has a rung that's as good.
   prove every rival: List<Outline> {
     if keeps_terms(sprites, rival, terms)
-        and (every i, outline in rival {
-          outlines.candidates(sprites[i].silhouette).has(outline)
-        }) {
+        and (every i, outline in rival { sprites[i].choices().has(outline) }) {
       are_matched(sprites, ladders, rival, terms.corner_cost)
     }
   }
@@ -108,7 +115,7 @@ pub fn choose_outlines(sprites: [Sprite], terms: Terms) -> List<Outline> {
   }
 
   prove every i, outline in chosen {
-    every simpler in outlines.candidates(sprites[i].silhouette) {
+    every simpler in sprites[i].choices() {
       is_worth_more_corners(sprites[i], outline, simpler, terms.corner_cost)
     }
   } by {
@@ -131,7 +138,9 @@ pub fn choose_outlines(sprites: [Sprite], terms: Terms) -> List<Outline> {
 }
 
 fn Sprite.check_safety(self, outline: Outline) {
-  if not safety.is_safe(outline.corners, @silhouette) { panic("an outline is unsafe") }
+  if safety.is_safe(outline.corners, @silhouette) { return }
+  if @mask is some(mask) and safety.is_safe_with_dents(outline.corners, mask) { return }
+  panic("an outline is unsafe")
 }
 
 // Each sprite has an outline that pays for its corners, and together they fit the budget.
@@ -198,11 +207,11 @@ fn Sprite.ladder(self, corner_cost: Size) -> Ladder {
       and is_no_slower(self, outline, corner_cost)
   }
 
-  claim every outline in outlines.candidates(@silhouette) {
+  claim every outline in @choices() {
     if is_no_slower(self, outline, corner_cost) { is_matched(self, result, outline, corner_cost) }
   }
 
-  found = outlines.candidates(@silhouette)
+  found = @choices()
   var ladder = List<Outline>(), best_saving = 0
   for at, outline in found {
     invariant if ladder.size > 0 {
