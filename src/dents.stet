@@ -1,4 +1,6 @@
-// Finds tight outlines that may turn inward.
+// Finds tight outlines that may turn inward. It tightens some outlines to start from, and then
+// tries the best for each number of corners with a corner more or less.
+import ./annealing { Annealer }
 import ./edges
 import ./geometry { Point }
 import ./masks { Mask }
@@ -7,10 +9,73 @@ import ./tallies { Tally }
 
 const most_corners = 32
 
-// Returns the smallest outline that it finds for each number of corners.
-pub fn candidates(mask: Mask) -> List<Outline> {
+// Games can afford this many corners, so most of the time goes to them.
+const few_corners = 12
+
+// On a sprite of up to this many pixels, the best outline hangs on how it meets the grid, and only
+// trying finds that.
+const tiny_area = 256
+
+// Returns the smallest outline that it finds for each number of corners from four on. It's given
+// the sprite's convex ones.
+pub fn candidates(mask: Mask, convex: [Outline]) -> List<Outline> {
   top = mask.rows.find_where(row => row.has(true)) else return []
   left = mask.rows[top].find(true) else panic("the row has a visible pixel")
   edge = edges.traced(Point { x: left, y: top }, (x, y) => mask.rows.get(y)?.get(x) == true)
-  if edge.size <= most_corners and Tally(mask).allows(edge) { [Outline(edge)] } else { [] }
+
+  tally = Tally(mask)
+  var search = Search { annealer: Annealer(tally) }
+  if edge.size <= most_corners and tally.allows(edge) {
+    search.record(edge)
+    search.useful_corners = edge.size
+  }
+
+  for outline in convex {
+    if outline.corners.size <= 4 { search.record(outline.corners) }
+  }
+
+  for _ in 0..if mask.width * mask.rows.size <= tiny_area { 16 } else { 2 } {
+    for size in 3..few_corners + 1 { search.add_corner(size) }
+    for size in reverse 5..few_corners + 2 { search.remove_corner(size) }
+  }
+
+  for size in reverse few_corners + 2..most_corners + 1 { search.remove_corner(size) }
+  for size in few_corners..most_corners { search.add_corner(size) }
+  search.smallest_by_corners.values().filter(outline => outline.corners.size >= 4)
 }
+
+type Search {
+  annealer: Annealer,
+  useful_corners: Size = most_corners,  // no outline is smaller than the pixels' own edge
+  smallest_by_corners: Map<Int, Outline> = Map(),
+}
+
+fn Search.add_corner(edit self, size: Size) {
+  if size >= @useful_corners { return }
+  outline = @smallest_by_corners.get(size) else return
+  @tighten(@annealer.with_corner_more(outline.corners) else return)
+}
+
+fn Search.remove_corner(edit self, size: Size) {
+  outline = @smallest_by_corners.get(size) else return
+  @tighten(@annealer.with_corner_less(outline.corners) else return)
+}
+
+fn Search.tighten(edit self, take corners: List<Point>) {
+  moves = if corners.size <= few_corners { 100 } else { 15 }
+  @record(@annealer.tightened(corners, moves))
+}
+
+// In a tie, a convex outline wins.
+fn Search.record(edit self, corners: [Point]) {
+  first = corners.find_min_by(corner => (corner.y, corner.x)) else panic("an outline has corners")
+  outline = Outline(corners[first..] + corners[..first])
+  if @smallest_by_corners.get(corners.size) is some(rival)
+      and (rival.area, has_dent(rival.corners)) <= (outline.area, has_dent(corners)) {
+    return
+  }
+
+  @smallest_by_corners[corners.size] = outline
+}
+
+fn has_dent(corners: [Point]) -> Bool { geometry.convex_hull(corners).size < corners.size }

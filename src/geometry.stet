@@ -3,6 +3,11 @@
 
 pub data Point { x: Int, y: Int }
 
+// The greater of how far it is across and down, which is near enough for sizing a move.
+pub fn Point.distance_to(self, other: Point) -> F64 {
+  F64(max((other.x - @x).abs(), (other.y - @y).abs()))
+}
+
 // Areas are counted in half pixels, in which every polygon on the grid has a whole area.
 pub type HalfPixels = Int
 

@@ -429,3 +429,36 @@ test "the corner for a dent goes to the sprite that gains the most from it" with
     expect_outlines(ended, ["0,0 2,0 2,4 7,4 7,6 0,6", "0,0 2,0 8,5 8,7 0,7"])
   })
 }
+
+const arrow = """
+  ............
+  ............
+  ............
+  ..#......#..
+  ...#....#...
+  ...##..##...
+  ....####....
+  ....####....
+  .....##.....
+  .....##.....
+  ............
+  ............
+  """
+
+test "an arrow gets its smallest outline of four corners, and its two triangles" with scenarios {
+  with_tool(() => {
+    stdout = `{"sprites":[{"name":"0","width":12,"height":12,"appearances":2,`
+      + `"is_plain_rectangle":false,"area":36.0,"saved":108.0,`
+      + `"outline":[[0,0],[6,6],[12,0],[6,12]],"triangles":[[0,1,3],[1,2,3]]}],`
+      + `"total":{"budget":4,"corners":4,"plain_area":288.0,"saved":216.0,"net_saved":216.0}}`
+      + "\n"
+    expect run_on([(2, [arrow])], "-b 4 -c 4 --dents --json") == CommandResult { stdout }
+  })
+}
+
+test "pieces that meet at a point get a neck that doesn't" with scenarios {
+  steps = "###....\n".repeat(2) + "...####\n".repeat(3)
+  with_tool(() => {
+    expect_outlines(run_on([(1, [steps])], "-b 6 -c 0 --dents"), ["0,0 7,0 7,5 3,5 3,2 0,2"])
+  })
+}
