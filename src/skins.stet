@@ -1,0 +1,194 @@
+// Wraps all of a sprite's pieces in one close loop, its skin. That's what is left of the box around
+// them once empty cells are carved off from the outside, as long as the rest holds together.
+import arrays
+import ./edges
+import ./geometry { Point, Rectangle, corner_at, turn }
+import ./tallies { Tally }
+
+// A large or ragged sprite is carved in cells of several pixels, to stay within these.
+const most_cells_across = 256
+const most_carved_corners = 1000
+
+// Filling the smallest dents then leaves enough for any outline to follow.
+const most_dents = 16
+
+// Takes the hull of the visible pixels. Separate pieces get two skins. One has its necks across the
+// narrowest gaps, and the other along the hull, where a neck can share an edge with both pieces.
+pub fn around(tally: Tally, hull: [Point]) -> List<List<Point>> {
+  box = geometry.bounding_box(hull)
+  var cells_across = min(max(box.right - box.left, box.bottom - box.top), most_cells_across)
+  loop {
+    grid = Grid(tally, box, cells_across)
+    var skins: List<List<Point>> = [grid.carved([])]
+    if skins[0] != grid.edge_of(cell => grid.distances[cell] == 0) {
+      skins.push_unique(grid.carved(geometry.convex_hull(skins[0])))
+    }
+
+    if skins.all(skin => skin.size <= most_carved_corners) {
+      return skins.map(skin => smoothed(skin.map(corner => grid.in_pixels(corner))))
+    }
+
+    cells_across /= 2
+  }
+}
+
+// The box in cells, row by row, with a ring of cells around it that count as carved off.
+type Grid {
+  box: Rectangle,
+  columns: Size,
+  rows: Size,
+  distances: List<Int> = [],  // from the nearest cell with a visible pixel, in half cells or so
+}
+
+fn Grid.new(tally: Tally, box: Rectangle, cells_across: Size) -> Grid {
+  columns = min(box.right - box.left, cells_across)
+  rows = min(box.bottom - box.top, cells_across)
+  var grid = Grid { box, columns, rows }
+  var distances = List.filled((columns + 2) * (rows + 2), grid.too_far())
+  ring = grid.ring()
+  for y in 0..rows {
+    for x in 0..columns {
+      (first, last) = (grid.in_pixels(Point { x, y }), grid.in_pixels(Point { x: x + 1, y: y + 1 }))
+      pixels = Rectangle { left: first.x, top: first.y, right: last.x, bottom: last.y }
+      if tally.count_in(pixels) > 0 { distances[grid.cell(x, y)] = 0 }
+    }
+  }
+
+  // A pass down looks at the neighbors before each cell, and a pass up at those after it.
+  (first, last) = (grid.cell(0, 0), grid.cell(columns - 1, rows - 1))
+  for cell in first..=last {
+    for i in 0..4 {
+      distances[cell] = min(distances[cell], distances[cell + ring[i]] + 2 + i % 2)
+    }
+  }
+
+  for cell in reverse first..last {
+    for i in 4..8 {
+      distances[cell] = min(distances[cell], distances[cell + ring[i]] + 2 + i % 2)
+    }
+  }
+
+  grid.distances = distances
+  grid
+}
+
+fn Grid.too_far(self) -> Int { 3 * (@columns + @rows) }
+
+fn Grid.cell(self, x: Int, y: Int) -> Int { (y + 1) * (@columns + 2) + x + 1 }
+
+// The steps to a cell's neighbors, clockwise from the left one.
+fn Grid.ring(self) -> [Int; 8] {
+  down = @columns + 2
+  [-1, -down - 1, -down, -down + 1, 1, down + 1, down, down - 1]
+}
+
+fn Grid.in_pixels(self, corner: Point) -> Point {
+  Point {
+    x: @box.left + corner.x * (@box.right - @box.left) / @columns,
+    y: @box.top + corner.y * (@box.bottom - @box.top) / @rows,
+  }
+}
+
+fn Grid.edge_of(self, is_inside: fn(Int) -> Bool) -> List<Point> {
+  var x = 0
+  while not is_inside(@cell(x, 0)) { x += 1 }
+  edges.traced(Point { x, y: 0 }, (column, row) => is_inside(@cell(column, row)))
+}
+
+// Carves the farthest cells first, and those along the rim last, so necks are left where they are.
+fn Grid.carved(self, rim: [Point]) -> List<Point> {
+  ranks = @ranks(rim)
+  ring = @ring()
+  var is_kept = List.filled(ranks.size, false), is_waiting = List.filled(ranks.size, false)
+  var waiting = Heap<(Int, Int)>()
+  for y in 0..@rows {
+    for x in 0..@columns {
+      cell = @cell(x, y)
+      is_kept[cell] = true
+      if ranks[cell] > 0 and (x == 0 or y == 0 or x == @columns - 1 or y == @rows - 1) {
+        waiting.push((ranks[cell], cell), (a, b) => a > b)
+      }
+    }
+  }
+
+  while waiting.pop((a, b) => a > b) is some((_, cell)) {
+    is_waiting[cell] = false
+    if not is_kept[cell] or not can_go(arrays.map(ring, step => is_kept[cell + step])) { continue }
+
+    is_kept[cell] = false
+    for step in ring {
+      next = cell + step
+      if is_kept[next] and ranks[next] > 0 and not is_waiting[next] {
+        is_waiting[next] = true
+        waiting.push((ranks[next], next), (a, b) => a > b)
+      }
+    }
+  }
+
+  @edge_of(cell => is_kept[cell])
+}
+
+// Cells of higher rank are carved sooner, and those of rank 0 never.
+fn Grid.ranks(self, rim: [Point]) -> List<Int> {
+  var ranks = @distances.map(distance => if distance == 0 { 0 } else { distance + @too_far() })
+  for i, a in rim {
+    b = corner_at(rim, i + 1)
+    steps = max((b.x - a.x).abs(), (b.y - a.y).abs())
+    for step in 0..steps {
+      (x, y) = (a.x + (b.x - a.x) * step / steps, a.y + (b.y - a.y) * step / steps)
+      for cell in [@cell(x - 1, y - 1), @cell(x, y - 1), @cell(x - 1, y), @cell(x, y)] {
+        ranks[cell] = @distances[cell]
+      }
+    }
+  }
+
+  ranks
+}
+
+// Whether the rest would still be one piece, whose edge never touches itself, without the cell that
+// has these neighbors.
+fn can_go(is_kept: [Bool; 8]) -> Bool {
+  var changes = 0, sides = 0
+  for i in 0..8 {
+    changes += Int(is_kept[i] != is_kept[(i + 1) % 8])
+    sides += Int(is_kept[i] and i % 2 == 0)
+  }
+
+  changes == 2 and 0 < sides < 4
+}
+
+// Fills the smallest dents, which turns stairs into slopes.
+fn smoothed(take skin: List<Point>) -> List<Point> {
+  var turns = List.filled_by(skin.size, at => turn_at(skin, at))
+  while turns.count(each => each < 0) > most_dents {
+    var smallest: Int? = none
+    for at, each in turns {
+      if each < 0
+          and each > (smallest.map(rival => turns[rival]) else Int.min_value())
+          and can_fill(skin, at) {
+        smallest = at
+      }
+    }
+
+    var gone = smallest
+    if gone is none { break }
+    while gone is some(at) {
+      _ = skin.remove(at)
+      _ = turns.remove(at)
+      neighbors = [(at + skin.size - 1) % skin.size, at % skin.size]
+      for next in neighbors { turns[next] = turn_at(skin, next) }
+      gone = turns.find(0)  // A neighbor may now be in line with its own.
+    }
+  }
+
+  skin
+}
+
+fn turn_at(skin: [Point], at: Int) -> Int {
+  turn(corner_at(skin, at - 1), skin[at], corner_at(skin, at + 1))
+}
+
+fn can_fill(skin: [Point], dent: Int) -> Bool {
+  (a, b, c) = (corner_at(skin, dent - 1), skin[dent], corner_at(skin, dent + 1))
+  not skin.any(other => geometry.is_in_triangle(other, a, c, b) and not [a, b, c].has(other))
+}
