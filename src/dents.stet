@@ -1,24 +1,24 @@
-// Finds tight outlines that may turn inward. It tightens some outlines to start from, and then
-// tries the best for each number of corners with a corner more or less.
+// Finds tight outlines that may turn inward. It tightens the best tours around the sprite's
+// skins, and then tries the best for each number of corners with a corner more or less.
 import ./annealing { Annealer }
 import ./edges
 import ./geometry { Point }
 import ./masks { Mask }
 import ./outlines { Outline }
+import ./silhouettes { Silhouette }
+import ./skins
 import ./tallies { Tally }
-
-const most_corners = 32
+import ./tours { most_corners }
 
 // Games can afford this many corners, so most of the time goes to them.
 const few_corners = 12
 
-// On a sprite of up to this many pixels, the best outline hangs on how it meets the grid, and only
-// trying finds that.
-const tiny_area = 256
+// On a sprite of up to this many pixels, the best outline hangs on how it meets the grid.
+const tiny_area = 400
 
 // Returns the smallest outline that it finds for each number of corners from four on. It's given
 // the sprite's convex ones.
-pub fn candidates(mask: Mask, convex: [Outline]) -> List<Outline> {
+pub fn candidates(mask: Mask, silhouette: Silhouette, convex: [Outline]) -> List<Outline> {
   top = mask.rows.find_where(row => row.has(true)) else return []
   left = mask.rows[top].find(true) else panic("the row has a visible pixel")
   edge = edges.traced(Point { x: left, y: top }, (x, y) => mask.rows.get(y)?.get(x) == true)
@@ -30,11 +30,19 @@ pub fn candidates(mask: Mask, convex: [Outline]) -> List<Outline> {
     search.useful_corners = edge.size
   }
 
+  wrappings = skins.around(tally, silhouette.hull())
+  for skin in wrappings {
+    search.tighten_best(tours.around(skin, silhouette.rectangle()), tally)
+  }
+
   for outline in convex {
     if outline.corners.size <= 4 { search.record(outline.corners) }
   }
 
-  for _ in 0..if mask.width * mask.rows.size <= tiny_area { 16 } else { 2 } {
+  // Tours are a poor guide to a tiny sprite, and can't move a neck, so those take more trying.
+  is_tiny = mask.width * mask.rows.size <= tiny_area
+  rounds = if is_tiny { 12 } else if wrappings.size > 1 { 4 } else { 2 }
+  for _ in 0..rounds {
     for size in 3..few_corners + 1 { search.add_corner(size) }
     for size in reverse 5..few_corners + 2 { search.remove_corner(size) }
   }
@@ -50,6 +58,15 @@ type Search {
   smallest_by_corners: Map<Int, Outline> = Map(),
 }
 
+// Tightens the smallest start that's allowed, for each number of corners.
+fn Search.tighten_best(edit self, take starts: List<List<Point>>, tally: Tally) {
+  starts.sort_by(corners => (corners.size, geometry.area(corners)))
+  for rivals in starts.chunks_by(corners => corners.size) {
+    if rivals[0].size > @useful_corners { break }
+    @tighten(rivals.first_where(corners => tally.allows(corners)) else continue)
+  }
+}
+
 fn Search.add_corner(edit self, size: Size) {
   if size >= @useful_corners { return }
   outline = @smallest_by_corners.get(size) else return
@@ -62,7 +79,7 @@ fn Search.remove_corner(edit self, size: Size) {
 }
 
 fn Search.tighten(edit self, take corners: List<Point>) {
-  moves = if corners.size <= few_corners { 100 } else { 15 }
+  moves = if corners.size <= few_corners { 200 } else { 20 }
   @record(@annealer.tightened(corners, moves))
 }
 

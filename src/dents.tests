@@ -1,9 +1,12 @@
-import ./helpers { Pixels, drawn_mask, merged, points, small_mask, small_size }
+import ./helpers { Pixels, drawn_mask, mask_where, merged, points, small_mask, small_size }
 import ./polygons { crosses_itself, holds_pixel, is_split_into }
 import ./safety
 import ./triangles
 
-fn found_for(mask: Mask) -> List<Outline> { candidates(mask, outlines.candidates(merged([mask]))) }
+fn found_for(mask: Mask) -> List<Outline> {
+  silhouette = merged([mask])
+  candidates(mask, silhouette, outlines.candidates(silhouette))
+}
 
 fn tightest(rows: Str) -> List<Point> {
   found_for(drawn_mask(rows)).min_by(outline => outline.area)?.corners else []
@@ -36,4 +39,54 @@ test "every outline is safe, starts at its top left, and can be split" (pixels: 
     expect corners.all(corner => (corner.y, corner.x) >= (corners[0].y, corners[0].x))
     expect is_split_into(corners, triangles.split(corners), small_size)
   }
+}
+
+// The most pixels that the ticket allows with 8 and 12 corners, and the most that it takes today.
+table Shape | limits: (Int, Int) | today: (Int, Int) {
+  sword     | (2680, 1980)       | (2452, 1799)
+  crescent  | (5760, 5040)       | (5282, 4629)
+  star      | (3460, 2910)       | (3202, 2641)
+  sparks    | (3740, 3240)       | (3517, 2977)
+}
+
+fn Shape.shows(self, x: Int, y: Int) -> Bool {
+  (across, down) = ((x - 64).abs(), (y - 64).abs())
+  match self {
+    :sword => 8 <= min(x, y)
+      and max(x, y) <= 119
+      and ((x - y).abs() <= 5 or ((x + y - 180).abs() <= 5 and (x - y).abs() <= 40))
+    :crescent => is_in_disc(x - 64, y - 64, 60) and not is_in_disc(x - 90, y - 64, 55)
+    :star => across + 5 * down <= 60 or 5 * across + down <= 60
+    :sparks => is_in_disc(x - 24, y - 30, 20) or is_in_disc(x - 100, y - 96, 20)
+  }
+}
+
+fn is_in_disc(x: Int, y: Int, radius: Int) -> Bool { x * x + y * y <= radius * radius }
+
+fn area_within(found: [Outline], corners: Int) -> Int {
+  found.filter(outline => outline.corners.size <= corners).map(outline => outline.area).min()
+    else panic("none fits")
+}
+
+test "a sword, a crescent, a star and sparks are as tight as README.md says, whichever way they face" {
+  set_time_limit(120s)
+  shape = each(Shape.all)
+  (flips_x, flips_y, swaps) = (each(false, true), each(false, true), each(false, true))
+  mask = mask_where(128, 128, (column, row) => {
+    (x, y) = (if flips_x { 127 - column } else { column }, if flips_y { 127 - row } else { row })
+    if swaps { shape.shows(y, x) } else { shape.shows(x, y) }
+  })
+
+  found = found_for(mask)
+  expect found.all(outline => safety.is_safe_with_dents(outline.corners, mask))
+  expect area_within(found, 8) <= 2 * shape.today.0 <= 2 * shape.limits.0
+  expect area_within(found, 12) <= 2 * shape.today.1 <= 2 * shape.limits.1
+}
+
+test "they keep within the ticket's limits at five times the size" {
+  set_time_limit(120s)
+  shape = each(Shape.all)
+  found = found_for(mask_where(640, 640, (x, y) => shape.shows(x / 5, y / 5)))
+  expect area_within(found, 8) <= 50 * shape.limits.0
+    and area_within(found, 12) <= 50 * shape.limits.1
 }

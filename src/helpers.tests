@@ -48,3 +48,7 @@ pub fn oval(width: Size, height: Size, margin: Size) -> Silhouette {
 
   silhouette
 }
+
+pub fn mask_where(width: Size, height: Size, is_visible: fn(Int, Int) -> Bool) -> Mask {
+  Mask { width, rows: List.filled_by(height, y => List.filled_by(width, x => is_visible(x, y))) }
+}

@@ -31,7 +31,7 @@ pub fn Sprite.plain_area(self) -> HalfPixels { 2 * @silhouette.width * @silhouet
 fn Sprite.choices(self) -> List<Outline> {
   convex = outlines.candidates(@silhouette)
   mask = @mask else return convex
-  outlines.with_others(convex, dents.candidates(mask, convex), @silhouette.rectangle())
+  outlines.with_others(convex, dents.candidates(mask, @silhouette, convex), @silhouette.rectangle())
 }
 
 pub data Terms {

@@ -21,7 +21,7 @@ pub fn around(tally: Tally, hull: [Point]) -> List<List<Point>> {
     grid = Grid(tally, box, cells_across)
     var skins: List<List<Point>> = [grid.carved([])]
     if skins[0] != grid.edge_of(cell => grid.distances[cell] == 0) {
-      skins.push_unique(grid.carved(geometry.convex_hull(skins[0])))
+      skins.push_unique(grid.carved(hull.map(corner => grid.in_cells(corner))))
     }
 
     if skins.all(skin => skin.size <= most_carved_corners) {
@@ -86,6 +86,13 @@ fn Grid.in_pixels(self, corner: Point) -> Point {
   Point {
     x: @box.left + corner.x * (@box.right - @box.left) / @columns,
     y: @box.top + corner.y * (@box.bottom - @box.top) / @rows,
+  }
+}
+
+fn Grid.in_cells(self, corner: Point) -> Point {
+  Point {
+    x: (corner.x - @box.left) * @columns / (@box.right - @box.left),
+    y: (corner.y - @box.top) * @rows / (@box.bottom - @box.top),
   }
 }
 
