@@ -1,4 +1,6 @@
+import random
 import ./helpers { Pixels, drawn_mask, mask_where, merged, points, small_mask, small_size }
+import ./ideal
 import ./polygons { crosses_itself, holds_pixel, is_split_into }
 import ./safety
 import ./triangles
@@ -89,4 +91,55 @@ test "they keep within the ticket's limits at five times the size" {
   found = found_for(mask_where(640, 640, (x, y) => shape.shows(x / 5, y / 5)))
   expect area_within(found, 8) <= 50 * shape.limits.0
     and area_within(found, 12) <= 50 * shape.limits.1
+}
+
+test "40 scatters of 6x6 pixels get the smallest outlines possible with four and five corners" {
+  set_time_limit(120s)
+  var rng = random.new(each(0..40))
+  mask = mask_where(6, 6, (x, y) => rng.chance(0.15) or (x, y) == (2, 3))
+  found = found_for(mask) + outlines.candidates(merged([mask]))
+  var smallest = 72
+  for corners in 3..=5 {
+    smallest = min(smallest, ideal.smallest_with_dents(mask, corners) else smallest)
+    if corners > 3 { expect area_within(found, corners) == smallest }
+  }
+}
+
+// Whether each pixel is visible, or can't be reached from outside. A blank border is added.
+fn with_holes_filled(mask: Mask) -> List<List<Bool>> {
+  var filled = List.filled(mask.rows.size + 2, List.filled(mask.width + 2, true))
+  var reached: List<(Int, Int)> = [(0, 0)]
+  while reached.pop() is some((x, y)) {
+    if filled.get(y)?.get(x) != true or mask.rows.get(y - 1)?.get(x - 1) == true { continue }
+    filled[y][x] = false
+    reached += [(x - 1, y), (x + 1, y), (x, y - 1), (x, y + 1)]
+  }
+
+  filled
+}
+
+test "any one piece whose edge has up to 32 corners and never touches itself gets that edge" {
+  set_time_limit(120s)
+  var rng = random.new(1), tried = 0
+  while tried < 50 {
+    mask = mask_where(7, 6, (_, _) => rng.chance(0.75))
+    filled = with_holes_filled(mask)
+
+    // One loop turns outward four times more than inward, and each other piece adds four.
+    var outward = 0, inward = 0, touches = 0
+    for y in 0..7 {
+      for x in 0..8 {
+        around = [filled[y][x], filled[y][x + 1], filled[y + 1][x], filled[y + 1][x + 1]]
+        count = around.count(is_inside => is_inside)
+        outward += Int(count == 1)
+        inward += Int(count == 3)
+        touches += Int(count == 2 and around[0] == around[3])
+      }
+    }
+
+    if touches > 0 or outward - inward != 4 or outward + inward > 32 { continue }
+    area = 2 * filled.sum(row => row.count(is_inside => is_inside))
+    expect area_within(found_for(mask), outward + inward) == area
+    tried += 1
+  }
 }

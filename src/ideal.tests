@@ -1,8 +1,11 @@
 // A slow model of the smallest outlines possible, and shapes to try it on. It shares no code with
 // the search.
 import random
-import ./helpers { drawn_mask }
+import ./geometry { Point }
+import ./helpers { drawn_mask, points }
 import ./masks { Mask }
+import ./polygons
+import ./safety
 
 data Edge { from: Size, to: Size, shoelace: Int }
 
@@ -140,4 +143,64 @@ fn stick(edit rng: random.Rng, sides: [Size]) -> Mask {
 pub fn sticks(count: Size, sides: [Size], seed: u32 = 1) -> List<Mask> {
   var rng = random.new(seed)
   List.filled_by(count, _ => stick(edit rng, sides))
+}
+
+// The least area of any outline with just so many corners, dented or not. It tries every loop of
+// whole-number points, and leaves it to the safety check to say which are outlines.
+pub fn smallest_with_dents(mask: Mask, corners: Size) -> Int? {
+  grid = points(grid_points(mask))
+  pixels = grid.filter(point => mask.rows.get(point.y)?.get(point.x) == true)
+  reach = grid.map(a => {
+    List
+      .filled_by(grid.size, i => i)
+      .filter(i => a != grid[i] and not pixels.any(pixel => cuts(a, grid[i], pixel)))
+  })
+
+  var smallest: Int? = none
+  for start, corner in grid {
+    var path: List<Point> = [corner]
+    try_paths(edit path, start, start, corners, grid, reach, mask, edit smallest)
+  }
+
+  smallest
+}
+
+fn try_paths(
+  edit path: List<Point>,
+  start: Int,
+  at: Int,
+  corners: Size,
+  grid: [Point],
+  reach: [List<Int>],
+  mask: Mask,
+  edit smallest: Int?,
+) {
+  if path.size == corners {
+    area = polygons.shoelace(path)
+    if 0 < area < (smallest else area + 1)
+        and reach[at].has(start)
+        and safety.is_safe_with_dents(path, mask) {
+      smallest = area
+    }
+
+    return
+  }
+
+  for next in reach[at] {
+    if next <= start { continue }
+    path.push(grid[next])
+    try_paths(edit path, start, next, corners, grid, reach, mask, edit smallest)
+    _ = path.pop()
+  }
+}
+
+fn cuts(a: Point, b: Point, pixel: Point) -> Bool {
+  sides = [(0, 0), (1, 0), (0, 1), (1, 1)].map(((right, down)) => {
+    (b.x - a.x) * (pixel.y + down - a.y) - (b.y - a.y) * (pixel.x + right - a.x)
+  })
+
+  min(a.x, b.x) <= pixel.x < max(a.x, b.x)
+    and min(a.y, b.y) <= pixel.y < max(a.y, b.y)
+    and sides.any(side => side < 0)
+    and sides.any(side => side > 0)
 }

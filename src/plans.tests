@@ -176,3 +176,34 @@ test "a plan for scatters and ellipses gains as much as any outlines could" {
 
   expect gain == ideal_gain(shapes, appearances, terms)
 }
+
+fn with_dents(pixels: Pixels, appearances: Size) -> Sprite {
+  mask = small_mask(pixels)
+  Sprite { ..sprite_of(merged([mask]), appearances), mask }
+}
+
+test "dents never make a plan slower to draw, or get its budget refused" (
+  shapes: [(Pixels, Few); 2],
+  spare: Few,
+  corner_cost: Few,
+) {
+  set_time_limit(120s)
+  dented = shapes.map(((pixels, appearances)) => with_dents(pixels, appearances))
+  sprites = dented.map(sprite => Sprite { ..sprite, mask: none })
+  terms = Terms { budget: 6 + 2 * spare, corner_cost }
+  before = choose_outlines(sprites, terms) catch _ { return }
+  after = choose_outlines(dented, terms)
+  expect after.sum(outline => outline.corners.size) <= terms.budget
+  expect [0, 1].sum(i => drawing_time(sprites[i], after[i], corner_cost))
+    <= [0, 1].sum(i => drawing_time(sprites[i], before[i], corner_cost))
+}
+
+test "a dented outline that only ties with a convex one isn't offered" (pixels: Pixels) {
+  set_time_limit(120s)
+  sprite = with_dents(pixels, 1)
+  convex = outlines.candidates(sprite.silhouette)
+  for outline in sprite.choices() {
+    expect convex.has(outline)
+      or convex.all(rival => rival.corners.size > outline.corners.size or rival.area > outline.area)
+  }
+}

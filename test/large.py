@@ -52,6 +52,41 @@ def check_outline(entry, frames):
     assert entry["saved"] == size * size - area >= CORNER_COST * (len(corners) - 4), entry
 
 
+def turn(a, b, c):
+    return (b[0] - a[0]) * (c[1] - a[1]) - (b[1] - a[1]) * (c[0] - a[0])
+
+
+def spans_inside(edges, height):
+    """Returns where a level line, which misses the corners, is inside the outline."""
+    crossings = sorted(
+        ax + (height - ay) * (bx - ax) / (by - ay)
+        for (ax, ay), (bx, by) in edges
+        if (ay < height) != (by < height)
+    )
+    return list(zip(crossings[::2], crossings[1::2]))
+
+
+def check_dented_outline(entry, runs):
+    """Takes the visible pixels as (y, left, right)."""
+    corners, triangles = entry["outline"], entry["triangles"]
+    edges = list(zip(corners, corners[1:] + corners[:1]))
+    assert all(0 <= x <= entry["width"] and 0 <= y <= entry["height"] for x, y in corners), entry
+    assert corners[0] == min(corners, key=lambda corner: corner[::-1]), entry
+    for y, left, right in runs:
+        for height in (y + 1e-6, y + 1 - 1e-6):
+            assert any(a <= left and right <= b for a, b in spans_inside(edges, height)), entry
+
+    areas = [turn(*(corners[i] for i in triangle)) for triangle in triangles]
+    assert len(triangles) == len(corners) - 2 and triangles == sorted(triangles), entry
+    assert min(areas) > 0 and sum(areas) == sum(turn((0, 0), a, b) for a, b in edges), entry
+    assert sum(areas) == 2 * entry["area"], entry
+
+
+def run_with_dents(*options):
+    command = [os.environ["PROGRAM"], ".", "--dents", "--json", *options]
+    return json.loads(subprocess.check_output(command))
+
+
 rng = random.Random(1)
 sprites, animations = [], []
 for i in range(SPRITES):
@@ -77,3 +112,22 @@ for entry, frames in zip(entries, animations):
 # These sprites could use more corners than there are, so none should be left over.
 assert total["corners"] == sum(len(entry["outline"]) for entry in entries) == BUDGET
 assert total["saved"] == sum(e["saved"] * s["appearances"] for e, s in zip(entries, sprites))
+
+dented = run_with_dents(f"-b{BUDGET}", f"-c{CORNER_COST}")
+assert dented["total"]["corners"] == BUDGET and dented["total"]["net_saved"] > total["net_saved"]
+for entry, frames in zip(dented["sprites"], animations, strict=True):
+    runs = [(y, *span) for spans in frames for y, span in enumerate(spans) if span[0] < span[1]]
+    check_dented_outline(entry, runs)
+
+# Scattered specks are the hardest case for one large sprite.
+specks = [(rng.randrange(4096), rng.randrange(4096)) for _ in range(50_000)]
+pixels = bytearray(4096 * 4096)
+for x, y in specks:
+    pixels[4096 * y + x] = 1
+with open("specks.pgm", "wb") as out:
+    out.write(b"P5 4096 4096 255\n" + pixels)
+with open("sprites.json", "w") as out:
+    json.dump({"sprites": [{"name": "specks", "appearances": 1, "frames": ["specks.pgm"]}]}, out)
+
+[entry] = run_with_dents("-b32", "-c0")["sprites"]
+check_dented_outline(entry, [(y, x, x + 1) for x, y in specks])
