@@ -24,7 +24,8 @@ pub fn candidates(mask: Mask, silhouette: Silhouette, convex: [Outline]) -> List
   edge = edges.traced(Point { x: left, y: top }, (x, y) => mask.rows.get(y)?.get(x) == true)
 
   tally = Tally(mask)
-  var search = Search { annealer: Annealer(tally) }
+  is_large = max(mask.width, mask.rows.size) > skins.most_cells_across
+  var search = Search { annealer: Annealer(tally), is_large }
   if edge.size <= most_corners and tally.allows(edge) {
     search.record(edge)
     search.useful_corners = edge.size
@@ -54,6 +55,7 @@ pub fn candidates(mask: Mask, silhouette: Silhouette, convex: [Outline]) -> List
 
 type Search {
   annealer: Annealer,
+  is_large: Bool,
   useful_corners: Size = most_corners,  // no outline is smaller than the pixels' own edge
   smallest_by_corners: Map<Int, Outline> = Map(),
 }
@@ -79,7 +81,8 @@ fn Search.remove_corner(edit self, size: Size) {
 }
 
 fn Search.tighten(edit self, take corners: List<Point>) {
-  moves = if corners.size <= few_corners { 200 } else { 20 }
+  // The skin of a large sprite is coarse, so its corners have farther to go.
+  moves = if corners.size <= few_corners { 200 } else if @is_large { 100 } else { 20 }
   @record(@annealer.tightened(corners, moves))
 }
 

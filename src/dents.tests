@@ -143,3 +143,11 @@ test "any one piece whose edge has up to 32 corners and never touches itself get
     tried += 1
   }
 }
+
+test "a thin X from corner to corner gets a dent on each side" {
+  size = each(64, 128, 600)
+  cross = mask_where(size, size, (x, y) => (x - y).abs() < 2 or (x + y - size).abs() < 2)
+
+  // A missed dent would add a quarter of the square.
+  expect area_within(found_for(cross), 16) <= 2 * 9 * size
+}

@@ -6,8 +6,8 @@ import ./geometry { Point, Rectangle, corner_at, turn }
 import ./tallies { Tally }
 
 // A large or ragged sprite is carved in cells of several pixels, to stay within these.
-const most_cells_across = 256
-const most_carved_corners = 1000
+pub const most_cells_across = 256
+const most_carved_corners = 2500
 
 // Filling the smallest dents then leaves enough for any outline to follow.
 const most_dents = 16

@@ -47,10 +47,11 @@ fn side_of(at: Point, heading: Point, point: Point) -> Int {
   cross(heading, Point { x: point.x - at.x, y: point.y - at.y })
 }
 
-// It's none if the line would head into the skin.
+// It's none if the line would head into the skin, or straight away from the next corner.
 fn touching(skin: [Point], corner: Size, heading: Point, bounds: Rectangle) -> Tangent? {
   (before, at, next) = (corner_at(skin, corner - 1), skin[corner], corner_at(skin, corner + 1))
-  if heading == Point { x: 0, y: 0 } or side_of(at, heading, next) < 0 { return none }
+  toward_next = heading.x * (next.x - at.x) + heading.y * (next.y - at.y)
+  if (side_of(at, heading, next), toward_next) <= (0, 0) { return none }
   if turn(before, at, next) < 0 and side_of(at, heading, before) >= 0 { return none }
 
   var line = Tangent { corner, at, heading, back: -F64.infinity(), ahead: F64.infinity() }
