@@ -73,11 +73,34 @@ pub fn candidates(silhouette: Silhouette) -> List<Outline> {
 pub fn with_others(found: [Outline], others: [Outline], bounds: Rectangle) -> List<Outline> {
   claim is_improving(result)
   claim every outline in found { has_one_within(result, outline.corners.size, outline.area) }
+  claim every outline in others { has_one_within(result, outline.corners.size, outline.area) }
+  claim every outline in result { is_among_or_beats(found, outline) }
 
   var search = Search { bounds }
-  for outline in found { search.record(outline) }
-  for outline in others { search.record(outline) }
+  for at, outline in found {
+    invariant every i in 0..at { search.matches(found[i]) }
+    invariant every _, kept in search.smallest_by_corners { found.has(kept) }
+
+    search.record(outline)
+  }
+
+  for at, outline in others {
+    invariant every each in found { search.matches(each) }
+    invariant every i in 0..at { search.matches(others[i]) }
+    invariant every _, kept in search.smallest_by_corners {
+      found.has(kept) or every rival in found {
+        rival.corners.size != kept.corners.size or rival.area > kept.area
+      }
+    }
+
+    search.record(outline)
+  }
+
   search.improving_outlines()
+}
+
+pub spec fn is_among_or_beats(found: [Outline], outline: Outline) -> Bool {
+  found.has(outline) or not has_one_within(found, outline.corners.size, outline.area)
 }
 
 // The candidates that come from trimming the margin and from extending the hull's edges.
@@ -163,6 +186,7 @@ fn Search.record(edit self, outline: Outline) {
 fn Search.improving_outlines(self) -> List<Outline> {
   claim is_improving(result)
   claim every count, outline in @smallest_by_corners { has_one_within(result, count, outline.area) }
+  claim every outline in result { @smallest_by_corners.get(outline.corners.size) == outline }
 
   found = @smallest_by_corners.values().sorted_by(outline => outline.corners.size)
   var improving = List<Outline>()

@@ -29,6 +29,17 @@ pub fn Sprite.plain_area(self) -> HalfPixels { 2 * @silhouette.width * @silhouet
 
 // Outlines with ever more corners and ever less area.
 fn Sprite.choices(self) -> List<Outline> {
+  claim outlines.is_improving(result)
+  claim outlines.has_one_within(result, 4, 2 * @silhouette.width * @silhouette.rows.size)
+  claim if not @allows_dents() { result == outlines.candidates(@silhouette) }
+  claim every outline in outlines.candidates(@silhouette) {
+    outlines.has_one_within(result, outline.corners.size, outline.area)
+  }
+
+  claim every outline in result {
+    outlines.is_among_or_beats(outlines.candidates(@silhouette), outline)
+  }
+
   convex = outlines.candidates(@silhouette)
   mask = @mask else return convex
   outlines.with_others(convex, dents.candidates(mask, @silhouette, convex), @silhouette.rectangle())
@@ -48,11 +59,31 @@ pub fn choose_outlines(sprites: [Sprite], terms: Terms) -> List<Outline> {
   // Four corners for each sprite are always enough.
   claim if terms.budget >= 4 * sprites.size { succeeds }
 
-  // If any choice among the search's outlines keeps the terms, there's a plan that gains as much.
+  // If any choice among the search's outlines, or worse ones, keeps the terms, there's a plan that
+  // gains as much.
   claim every rival: List<Outline> {
     if keeps_terms(sprites, rival, terms)
-        and (every i, outline in rival { sprites[i].choices().has(outline) }) {
+        and (every i, outline in rival { is_on_offer(sprites[i].choices(), outline) }) {
       succeeds and plan_gain(sprites, rival, terms) <= plan_gain(sprites, result, terms)
+    }
+  }
+
+  // That includes any choice among the convex outlines, whether or not dents are allowed.
+  claim every rival: List<Outline> {
+    if keeps_terms(sprites, rival, terms)
+        and (every i, outline in rival {
+          outlines.candidates(sprites[i].silhouette).has(outline)
+        }) {
+      succeeds and plan_gain(sprites, rival, terms) <= plan_gain(sprites, result, terms)
+    }
+  }
+
+  // Any other outline needs dents to be allowed, and to be smaller than all of those that have no
+  // more corners.
+  claim if succeeds {
+    every i, outline in result {
+      convex = outlines.candidates(sprites[i].silhouette)
+      convex.has(outline) or (sprites[i].allows_dents() and not is_on_offer(convex, outline))
     }
   }
 
@@ -83,7 +114,7 @@ pub fn choose_outlines(sprites: [Sprite], terms: Terms) -> List<Outline> {
   // Each outline of a rival plan has a rung that's as good.
   prove every rival: List<Outline> {
     if keeps_terms(sprites, rival, terms)
-        and (every i, outline in rival { sprites[i].choices().has(outline) }) {
+        and (every i, outline in rival { is_on_offer(sprites[i].choices(), outline) }) {
       are_matched(sprites, ladders, rival, terms.corner_cost)
     }
   }
@@ -137,10 +168,45 @@ pub fn choose_outlines(sprites: [Sprite], terms: Terms) -> List<Outline> {
   chosen
 }
 
+// Allowing dents never lowers the gain, and never gets a budget refused.
+pub proof fn dents_never_hurt(plain: [Sprite], dented: [Sprite], terms: Terms) {
+  require are_alike(plain, dented)
+  claim if choose_outlines(plain, terms) returns before {
+    if choose_outlines(dented, terms) returns after {
+      plan_gain(plain, before, terms) <= plan_gain(dented, after, terms)
+    }
+  }
+
+  claim if choose_outlines(dented, terms) fails BudgetTooSmall(_) {
+    if choose_outlines(plain, terms) returns _ { false }
+  }
+
+  // The plan without dents is a rival of the plan with them.
+  if choose_outlines(plain, terms) returns rival {
+    gains_are_alike(plain, dented, rival, terms)
+    prove keeps_terms(dented, rival, terms)
+    prove every i, outline in rival { outlines.candidates(dented[i].silhouette).has(outline) }
+  }
+}
+
+// They're the same sprites, except that the first ones allow no dents.
+pub spec fn are_alike(plain: [Sprite], dented: [Sprite]) -> Bool {
+  plain.size == dented.size and every i, sprite in plain {
+    sprite.mask is none
+      and sprite.appearances == dented[i].appearances
+      and sprite.silhouette == dented[i].silhouette
+  }
+}
+
 fn Sprite.check_safety(self, outline: Outline) {
   if safety.is_safe(outline.corners, @silhouette) { return }
   if @mask is some(mask) and safety.is_safe_with_dents(outline.corners, mask) { return }
   panic("an outline is unsafe")
+}
+
+// One of the choices has no more corners than the outline, and no more area.
+pub spec fn is_on_offer(choices: [Outline], outline: Outline) -> Bool {
+  outlines.has_one_within(choices, outline.corners.size, outline.area)
 }
 
 // Each sprite has an outline that pays for its corners, and together they fit the budget.
@@ -202,6 +268,7 @@ type Ladder = List<Outline> where it.size >= 1
 
 fn Sprite.ladder(self, corner_cost: Size) -> Ladder {
   claim result[0].corners.size <= 4
+  claim every outline in result { @choices().has(outline) }
   claim every spare, outline in result {
     outline.corners.size <= result[0].corners.size + spare
       and is_no_slower(self, outline, corner_cost)
@@ -209,6 +276,12 @@ fn Sprite.ladder(self, corner_cost: Size) -> Ladder {
 
   claim every outline in @choices() {
     if is_no_slower(self, outline, corner_cost) { is_matched(self, result, outline, corner_cost) }
+  }
+
+  claim every outline: Outline {
+    if is_on_offer(@choices(), outline) and is_no_slower(self, outline, corner_cost) {
+      is_matched(self, result, outline, corner_cost)
+    }
   }
 
   found = @choices()
@@ -227,6 +300,7 @@ fn Sprite.ladder(self, corner_cost: Size) -> Ladder {
       }
     }
 
+    invariant never_falls(self, ladder, corner_cost)
     invariant if ladder.last() is some(top) { best_saving == net_gain(self, top, corner_cost) }
 
     saving = @net_saving(outline, corner_cost) else continue
@@ -237,6 +311,14 @@ fn Sprite.ladder(self, corner_cost: Size) -> Ladder {
 
     ladder.push(outline)
     best_saving = saving
+  }
+
+  prove every outline: Outline {
+    if is_on_offer(found, outline) and is_no_slower(self, outline, corner_cost) {
+      is_matched(self, ladder, outline, corner_cost)
+    }
+  } by {
+    worse_is_matched(self, found, ladder, outline, corner_cost)
   }
 
   ladder
