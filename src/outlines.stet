@@ -79,7 +79,6 @@ pub fn with_others(found: [Outline], others: [Outline], bounds: Rectangle) -> Li
   var search = Search { bounds }
   for at, outline in found {
     invariant every i in 0..at { search.matches(found[i]) }
-    invariant every _, kept in search.smallest_by_corners { found.has(kept) }
 
     search.record(outline)
   }

@@ -300,7 +300,6 @@ fn Sprite.ladder(self, corner_cost: Size) -> Ladder {
       }
     }
 
-    invariant never_falls(self, ladder, corner_cost)
     invariant if ladder.last() is some(top) { best_saving == net_gain(self, top, corner_cost) }
 
     saving = @net_saving(outline, corner_cost) else continue
@@ -317,8 +316,6 @@ fn Sprite.ladder(self, corner_cost: Size) -> Ladder {
     if is_on_offer(found, outline) and is_no_slower(self, outline, corner_cost) {
       is_matched(self, ladder, outline, corner_cost)
     }
-  } by {
-    worse_is_matched(self, found, ladder, outline, corner_cost)
   }
 
   ladder

@@ -125,30 +125,6 @@ proof fn lower_rungs_gain_less(
   }
 }
 
-spec fn never_falls(sprite: Sprite, ladder: [Outline], corner_cost: Int) -> Bool {
-  every higher, outline in ladder {
-    every lower in 0..higher {
-      net_gain(sprite, ladder[lower], corner_cost) <= net_gain(sprite, outline, corner_cost)
-    }
-  }
-}
-
-proof fn worse_is_matched(
-  sprite: Sprite,
-  found: [Outline],
-  ladder: [Outline],
-  outline: Outline,
-  corner_cost: Size,
-) {
-  require never_falls(sprite, ladder, corner_cost)
-  require every each in found {
-    if is_no_slower(sprite, each, corner_cost) { is_matched(sprite, ladder, each, corner_cost) }
-  }
-
-  require is_on_offer(found, outline) and is_no_slower(sprite, outline, corner_cost)
-  claim is_matched(sprite, ladder, outline, corner_cost)
-}
-
 proof fn gains_are_alike(plain: [Sprite], dented: [Sprite], plan: [Outline], terms: Terms) {
   require are_alike(plain, dented)
   claim plan_gain(plain, plan, terms) == plan_gain(dented, plan, terms)

@@ -50,6 +50,8 @@ proof fn meeting_is_between_ends(
   }
 
   meeting_is_on_line(a, b, c, d, s, t, parts)
+
+  // The point is in the box of each edge.
   along_is_between(a.x, b.x, s, parts)
   along_is_between(a.y, b.y, s, parts)
   along_is_between(c.x, d.x, t, parts)
@@ -75,6 +77,8 @@ proof fn spot_follows_pixel(a: Point, b: Point, spot: Spot, x: Int, y: Int) {
   claim passes_like_pixel(a, b, spot, x, y)
 
   faced_spot_is_inside(a, b, spot, x, y)
+
+  // The outer side of an edge is the inner side of its reverse.
   faced_spot_is_inside(b, a, spot, x, y)
   prove spot.side(b, a) == -spot.side(a, b)
 }

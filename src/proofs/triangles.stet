@@ -33,45 +33,7 @@ proof fn pieces_agree(
   )
 
   spec (i, j, k) = triangle
-  cut_cancels(corners[i], corners[j], spot)
-  cut_cancels(corners[j], corners[k], spot)
   triangle_winds_once(corners[i], corners[j], corners[k], spot)
-  spec turns = triangle_winding(corners[i], corners[j], corners[k], spot)
-  prove agree_at(spot, [triangle], corners, turns)
-  turns_add_up(
-    spot,
-    corners,
-    before,
-    after,
-    winding_between(corners, i, j, spot),
-    winding_between(corners, j, k, spot),
-  )
-  turns_add_up(
-    spot,
-    corners,
-    before + after,
-    [triangle],
-    winding_between(corners, i, j, spot) + winding_between(corners, j, k, spot),
-    turns,
-  )
-}
-
-proof fn turns_add_up(
-  spot: Spot,
-  corners: [Point],
-  a: [Triangle],
-  b: [Triangle],
-  around_a: Int,
-  around_b: Int,
-) {
-  require agree_at(spot, a, corners, around_a) and agree_at(spot, b, corners, around_b)
-  claim agree_at(spot, a + b, corners, around_a + around_b)
-}
-
-proof fn cut_cancels(a: Point, b: Point, spot: Spot) {
-  claim crossing(a, b, spot) + crossing(b, a, spot) == 0
-
-  prove spot.side(b, a) == -spot.side(a, b)
 }
 
 proof fn triangle_winds_once(a: Point, b: Point, c: Point, spot: Spot) {
@@ -85,6 +47,8 @@ proof fn triangle_winds_once(a: Point, b: Point, c: Point, spot: Spot) {
   }
 
   prove ab + bc + ca == side(a, b, c.x, c.y) * spot.parts
+
+  // The spot is the mean of the corners, each weighted by the opposite edge's side.
   prove bc * (a.y * spot.parts - spot.y)
       + ca * (b.y * spot.parts - spot.y)
       + ab * (c.y * spot.parts - spot.y)
