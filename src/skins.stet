@@ -1,6 +1,5 @@
 // Wraps all of a sprite's pieces in one close loop, its skin. That's what is left of the box around
 // them once empty cells are carved off from the outside, as long as the rest holds together.
-import arrays
 import ./edges
 import ./geometry { Point, Rectangle, corner_at, turn }
 import ./tallies { Tally }
@@ -120,7 +119,7 @@ fn Grid.carved(self, rim: [Point]) -> List<Point> {
 
   while waiting.pop((a, b) => a > b) is some((_, cell)) {
     is_waiting[cell] = false
-    if not is_kept[cell] or not can_go(arrays.map(ring, step => is_kept[cell + step])) { continue }
+    if not is_kept[cell] or not can_go(cell, ring, is_kept) { continue }
 
     is_kept[cell] = false
     for step in ring {
@@ -152,13 +151,12 @@ fn Grid.ranks(self, rim: [Point]) -> List<Int> {
   ranks
 }
 
-// Whether the rest would still be one piece, whose edge never touches itself, without the cell that
-// has these neighbors.
-fn can_go(is_kept: [Bool; 8]) -> Bool {
+// Whether the rest would still be one piece, whose edge never touches itself, without this cell.
+fn can_go(cell: Int, ring: [Int; 8], is_kept: [Bool]) -> Bool {
   var changes = 0, sides = 0
-  for i in 0..8 {
-    changes += Int(is_kept[i] != is_kept[(i + 1) % 8])
-    sides += Int(is_kept[i] and i % 2 == 0)
+  for i, step in ring {
+    changes += Int(is_kept[cell + step] != is_kept[cell + ring[(i + 1) % 8]])
+    sides += Int(is_kept[cell + step] and i % 2 == 0)
   }
 
   changes == 2 and 0 < sides < 4
