@@ -30,6 +30,7 @@ None.
   every convex one found with no more corners.
 - With `--dents`, where the visible pixels with holes filled form one piece whose edge has at most 32
   corners and never touches itself, that edge is among the sprite's choices.
+- `--dents` may also find a convex outline that's smaller than any found without it.
 - With `--dents --json`, every sprite has its triangles: each is three positions in the outline in rising
   order, and the list is sorted. A convex outline gets the fan from its first corner.
 - A triangle earns no refund of the corner cost.
