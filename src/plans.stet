@@ -36,6 +36,12 @@ fn Sprite.choices(self) -> List<Outline> {
     outlines.has_one_within(result, outline.corners.size, outline.area)
   }
 
+  claim if @mask is some(pixels) {
+    every outline in dents.candidates(pixels, @silhouette, outlines.candidates(@silhouette)) {
+      is_on_offer(result, outline)
+    }
+  }
+
   claim every outline in result {
     outlines.is_among_or_beats(outlines.candidates(@silhouette), outline)
   }

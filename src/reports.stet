@@ -55,7 +55,9 @@ pub spec fn Entry.describes(self, sprite: Sprite, outline: Outline) -> Bool {
     and is_amount(@area, geometry.enclosed_area(outline.corners))
     and is_amount(@saved, plans.area_saved(sprite, outline))
     and (@triangles is not none) == sprite.allows_dents()
-    and if @triangles is some(listed) { triangles.cover_exactly(listed, outline.corners) }
+    and if @triangles is some(listed) {
+      triangles.cover_exactly(listed, outline.corners) and listed.is_sorted()
+    }
 }
 
 pub spec fn Report.describes(self, sprites: [Sprite], plan: [Outline], terms: Terms) -> Bool {
