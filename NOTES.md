@@ -1,7 +1,10 @@
 # Notes
 
 ## Open questions about the spec
-None.
+- What should `--padding` do where a margin would reach past the sprite's rectangle? The ticket wants every
+  pixel of the margin inside the outline, but SPEC.md says that an outline never leaves the rectangle. The
+  spec's rule is kept: the margin stops at the border, with no warning, and is whole everywhere else. A
+  picture that needs its full margin there has to be exported with more blank space around it.
 
 ## Rules that must always hold
 1. No visible pixel is cut off, even partly, in any frame of its animation.
@@ -19,6 +22,10 @@ None.
    another, and none reaches outside.
 10. Adding `--dents` never lowers the total saved after paying for corners, and never gets a budget
     refused that's met without it.
+11. With `--padding N`, every pixel of the sprite's rectangle that's at most N across and at most N up or
+    down from a visible pixel, in any frame, lies wholly inside the outline. Those pixels are the margin,
+    and they count as visible pixels in every other rule on this page.
+12. `--padding 0` gives the same answers as no `--padding`, and neither spends any time on margins.
 
 ## Other rules that a user would notice
 - Without `--dents`, outlines are convex, so a game can draw each as a triangle fan.
@@ -39,7 +46,7 @@ None.
 - The corners are shared to maximize the sum of appearances × (area saved − cost of extra corners).
 - A sprite takes more corners only if that leaves it strictly better off. So a polygon that just
   breaks even loses to the rectangle, and some of the budget may go unused.
-- An outline of three or four corners costs nothing extra, so a blank margin is trimmed for free. Only
+- An outline of three or four corners costs nothing extra, so blank space is trimmed for free. Only
   a triangle may be larger than the box around the visible pixels, where that frees a corner or the
   sprite never appears.
 - A sprite with no appearances gets the outline with the fewest corners, in every run.
