@@ -2,6 +2,7 @@
 import io
 import json { Json }
 import system
+import ./margins { Padding }
 import ./masks { Mask }
 import ./plans { Sprite }
 import ./reports
@@ -19,26 +20,35 @@ Manifest is Json
 
 pub data BadInput { file: Text, problem: Text }
 
-// The sprite has the animation's name and appearances, and covers each of its frames as it was
-// read.
-spec fn is_loaded(folder: Path, animation: Animation, allows_dents: Bool, sprite: Sprite) -> Bool {
+// The sprite has the animation's name and appearances, and covers each of its frames, both as it
+// was read and with its margin.
+spec fn is_loaded(
+  folder: Path,
+  animation: Animation,
+  padding: Padding,
+  allows_dents: Bool,
+  sprite: Sprite,
+) -> Bool {
   sprite.name == animation.name
     and sprite.appearances == animation.appearances
     and sprite.allows_dents() == allows_dents
-    and every file in animation.frames { covers_file(sprite, folder, file) }
+    and every file in animation.frames { covers_file(sprite, folder, file, padding) }
 }
 
-spec fn covers_file(sprite: Sprite, folder: Path, file: Str) -> Bool {
+spec fn covers_file(sprite: Sprite, folder: Path, file: Str, padding: Padding) -> Bool {
   any load_mask(from, name) returned frame {
-    from == folder and name == file and sprite.covers(frame)
+    from == folder
+      and name == file
+      and sprite.covers(frame)
+      and sprite.covers(margins.padded(frame, padding))
   }
 }
 
-pub fn load_sprites(folder: Path, allows_dents: Bool) -> List<Sprite> {
+pub fn load_sprites(folder: Path, padding: Padding, allows_dents: Bool) -> List<Sprite> {
   claim if succeeds {
     any load_manifest(from) returned manifest {
       from == folder and result.size == manifest.sprites.size and every i, sprite in result {
-        is_loaded(folder, manifest.sprites[i], allows_dents, sprite)
+        is_loaded(folder, manifest.sprites[i], padding, allows_dents, sprite)
       }
     }
   }
@@ -55,7 +65,7 @@ pub fn load_sprites(folder: Path, allows_dents: Bool) -> List<Sprite> {
   for at, animation in manifest.sprites {
     invariant sprites.size == at
     invariant every i, sprite in sprites {
-      is_loaded(folder, manifest.sprites[i], allows_dents, sprite)
+      is_loaded(folder, manifest.sprites[i], padding, allows_dents, sprite)
     }
 
     name = animation.name
@@ -64,7 +74,7 @@ pub fn load_sprites(folder: Path, allows_dents: Bool) -> List<Sprite> {
     }
 
     names.add(name)
-    sprites.push(load_sprite(folder, animation, allows_dents))
+    sprites.push(load_sprite(folder, animation, padding, allows_dents))
   }
 
   if not reports.can_count(sprites) {
@@ -91,16 +101,16 @@ fn manifest_path(folder: Path) -> Path { "{folder}/sprites.json" }
 fn bad_manifest(problem: Str) -> BadInput { BadInput { file: "sprites.json", problem } }
 
 // Merges each mask as it's read, so a long animation takes no more memory than a short one.
-fn load_sprite(folder: Path, animation: Animation, allows_dents: Bool) -> Sprite {
-  claim if succeeds { is_loaded(folder, animation, allows_dents, result) }
+fn load_sprite(folder: Path, animation: Animation, padding: Padding, allows_dents: Bool) -> Sprite {
+  claim if succeeds { is_loaded(folder, animation, padding, allows_dents, result) }
 
   Animation { name, frames, appearances } = animation
-  first = load_mask(folder, frames[0])
+  first = margins.padded(load_mask(folder, frames[0]), padding)
   var silhouette = Silhouette.blank(first.width, first.rows.size)
   add_frame(edit silhouette, first, frames[0])
   var mask = if allows_dents { some(first) } else { none }
   for file in frames[1..] {
-    frame = load_mask(folder, file)
+    frame = margins.padded(load_mask(folder, file), padding)
     add_frame(edit silhouette, frame, file)
     if mask is some(earlier) { mask = earlier.merged_with(frame) }
   }

@@ -55,3 +55,4 @@ done
 
 expect_exit 0 "$PROGRAM" --help
 expect_text out usage
+expect_text out '--padding PIXELS'
