@@ -5,6 +5,7 @@ import math
 import os
 import random
 import subprocess
+import time
 
 SPRITES = 2000
 BUDGET = 6 * SPRITES
@@ -28,6 +29,20 @@ def write_mask(file, spans):
         out.write(b"P5 %d %d 255\n" % (size, size))
         for left, right in spans:
             out.write(bytes(left) + b"\1" * (right - left) + bytes(size - right))
+
+
+def write_specks(specks):
+    pixels = bytearray(4096 * 4096)
+    for x, y in specks:
+        pixels[4096 * y + x] = 1
+    with open("specks.pgm", "wb") as out:
+        out.write(b"P5 4096 4096 255\n" + pixels)
+
+
+def square(x, y, padding):
+    """Returns a pixel and its margin as (y, left, right), as far as the sprite has room."""
+    rows = range(max(y - padding, 0), min(y + padding + 1, 4096))
+    return [(row, max(x - padding, 0), min(x + padding + 1, 4096)) for row in rows]
 
 
 def check_outline(entry, frames):
@@ -121,13 +136,18 @@ for entry, frames in zip(dented["sprites"], animations, strict=True):
 
 # Scattered specks are the hardest case for one large sprite.
 specks = [(rng.randrange(4096), rng.randrange(4096)) for _ in range(50_000)]
-pixels = bytearray(4096 * 4096)
-for x, y in specks:
-    pixels[4096 * y + x] = 1
-with open("specks.pgm", "wb") as out:
-    out.write(b"P5 4096 4096 255\n" + pixels)
+write_specks(specks)
 with open("sprites.json", "w") as out:
     json.dump({"sprites": [{"name": "specks", "appearances": 1, "frames": ["specks.pgm"]}]}, out)
 
 [entry] = run_with_dents("-b32", "-c0")["sprites"]
 check_dented_outline(entry, [(y, x, x + 1) for x, y in specks])
+
+# A wide margin may take half a minute. These specks are few enough that most margins stay apart.
+specks = specks[:200]
+write_specks(specks)
+
+started = time.monotonic()
+[entry] = run_with_dents("-b32", "-c0", "--padding", "64")["sprites"]
+assert time.monotonic() - started < 30 and entry["saved"] > 0, entry
+check_dented_outline(entry, [run for x, y in specks for run in square(x, y, 64)])
