@@ -1,6 +1,8 @@
 // Adds a margin around a frame's visible pixels. A wide one takes no longer than a narrow one.
 import ./masks { Mask }
 
+part proofs/margins
+
 // How many pixels wide a margin is.
 pub type Padding = Int where it >= 0
 
@@ -32,9 +34,18 @@ pub fn padded(take frame: Mask, padding: Padding) -> Mask {
 
 // Looks `padding` pixels ahead, and remembers the last visible pixel that it has seen.
 fn padded_row(row: [Bool], padding: Padding) -> List<Bool> {
+  claim result.size == row.size
+    and every x, is_visible in result { is_visible == is_near_in_row(row, x, padding) }
+
   var pixels = List<Bool>(), seen = 0, last: Int? = none
   for x in 0..row.size {
+    invariant pixels.size == x
+      and every u, is_visible in pixels { is_visible == is_near_in_row(row, u, padding) }
+    invariant seen <= x + padding and is_last_in_row(row, seen, last)
+
     while seen < row.size and seen - x <= padding {
+      invariant seen <= x + padding + 1 and is_last_in_row(row, seen, last)
+
       if row[seen] { last = seen }
       seen += 1
     }
@@ -47,10 +58,21 @@ fn padded_row(row: [Bool], padding: Padding) -> List<Bool> {
 
 // Does the same down every column at once, so that the pixels are read in their order in memory.
 fn padded_columns(frame: Mask, padding: Padding) -> List<List<Bool>> {
+  claim result.size == frame.rows.size and are_padded_columns(result, frame, padding)
+
   var rows = List<List<Bool>>(), seen = 0, lasts: List<Int?> = List.filled(frame.width, none)
   for y in 0..frame.rows.size {
+    invariant rows.size == y and are_padded_columns(rows, frame, padding)
+    invariant seen <= y + padding and are_last_in_columns(frame, seen, lasts)
+
     while seen < frame.rows.size and seen - y <= padding {
+      invariant seen <= y + padding + 1 and are_last_in_columns(frame, seen, lasts)
+
       for x, is_visible in frame.rows[seen] {
+        invariant lasts.size == frame.width and every u, last in lasts {
+          is_last_in_column(frame, u, if u < x { seen + 1 } else { seen }, last)
+        }
+
         if is_visible { lasts[x] = seen }
       }
 
