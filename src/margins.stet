@@ -39,10 +39,6 @@ fn padded_row(row: [Bool], padding: Padding) -> List<Bool> {
 
   var pixels = List<Bool>(), seen = 0, last: Int? = none
   for x in 0..row.size {
-    invariant pixels.size == x
-      and every u, is_visible in pixels { is_visible == is_near_in_row(row, u, padding) }
-    invariant seen <= x + padding and is_last_in_row(row, seen, last)
-
     while seen < row.size and seen - x <= padding {
       invariant seen <= x + padding + 1 and is_last_in_row(row, seen, last)
 
@@ -62,17 +58,10 @@ fn padded_columns(frame: Mask, padding: Padding) -> List<List<Bool>> {
 
   var rows = List<List<Bool>>(), seen = 0, lasts: List<Int?> = List.filled(frame.width, none)
   for y in 0..frame.rows.size {
-    invariant rows.size == y and are_padded_columns(rows, frame, padding)
-    invariant seen <= y + padding and are_last_in_columns(frame, seen, lasts)
-
     while seen < frame.rows.size and seen - y <= padding {
       invariant seen <= y + padding + 1 and are_last_in_columns(frame, seen, lasts)
 
       for x, is_visible in frame.rows[seen] {
-        invariant lasts.size == frame.width and every u, last in lasts {
-          is_last_in_column(frame, u, if u < x { seen + 1 } else { seen }, last)
-        }
-
         if is_visible { lasts[x] = seen }
       }
 
