@@ -125,6 +125,21 @@ test "a damaged frame is never skipped, wherever it comes in the animation" with
   })
 }
 
+test "a drawing that starts with an empty line is told so" with scenarios {
+  with_tool(() => {
+    write_file("art/a.txt", "\n##\n##\n")
+    expect run_command("art -b 4 -c 0") == refusal(2, "a.txt: line 1 is empty")
+  })
+}
+
+test "a comment may follow P2 at once, but a number may not" with scenarios {
+  with_tool(() => {
+    expect_outlines(run_on([(1, ["P2# alpha\n2 1 255\n0 7\n"])], "-b 4 -c 0"), ["1,0 2,0 2,1 1,1"])
+    ended = run_on([(1, ["P21 1 1 1\n"])], "-b 4 -c 0")
+    expect ended.exit_code == 2 and ended.stdout == "" and ended.stderr.contains("the PGM header")
+  })
+}
+
 test "a blank sprite keeps its plain rectangle" with scenarios {
   with_tool(() => {
     for file in ["a.txt", "b.pgm", "c.pgm"] { write_file("art/{file}", "...\n...") }
