@@ -32,6 +32,31 @@ test "a damaged mask is refused" {
   expect parse(each("P2 1 1 9 0 P2 1 1 9 1", "P5 1 1 255\r\n ")) fails :extra_data
 }
 
+test "an empty line before or among a drawing's rows is the line that's blamed" {
+  var lines: List<Text> = ["#.", ".#", "##"]
+  at = each(0..3)
+  for _ in 0..each(1, 2) { lines.insert(at, each("", " \t", "\r")) }
+  var message = ""
+  _ = parse(concat([each("", "\u{feff}"), lines.join("\n")])) catch e { message = "{e}" }
+  expect message
+    == if at == 0 { "line 1 is empty" } else { "line {at + 1} isn't as long as line 1" }
+}
+
+test "only white space or a comment parts the words of a PGM header" {
+  words = [each("P2", "P5"), "1", "1", "255"]
+  at = each(1..4)
+  (before, after) = (words[..at].join(" "), words[at..].join(" "))
+  expect parse("{before}{after} 1") fails _
+  for byte in 0..256 {
+    image = concat([before, [u8(byte)], "{after} 1"])
+    if " \t\n\r\u{c}".bytes.has(u8(byte)) {
+      expect parse(image) == parse("#")
+    } else {
+      expect parse(image) fails _
+    }
+  }
+}
+
 type Side = Int where 1 <= it <= 5
 type Maximum = Int where 1 <= it <= 65535
 
