@@ -57,5 +57,7 @@
   name as U+FFFD, and the JSON keeps it.
 - A mask has to be inside the folder, even through a link, and its path can't have a `..` part.
   A file holds one frame.
+- A drawing whose first line holds only white space is refused with "line 1 is empty", if pixels follow.
+- `P2` or `P5` is a bad header unless white space or a comment follows it.
 - A list is refused if its appearances add up to more than about 9 × 10^17 pixels, which the report
   couldn't count exactly.

@@ -35,6 +35,7 @@ fn merged_row(row: [Bool], other: [Bool]) -> List<Bool> {
 
 pub type MaskError =
   | no_pixels
+  | empty_first_line
   | bad_character(line: Int)
   | uneven_row(line: Int)
   | bad_header
@@ -46,6 +47,7 @@ pub MaskError is Shown {
   fn text(self) -> LogLine {
     match self {
       :no_pixels => "the mask has no pixels"
+      :empty_first_line => "line 1 is empty"
       :bad_character(line) => "line {line}: expected a PGM image, or rows of # and ."
       :uneven_row(line) => "line {line} isn't as long as line 1"
       :bad_header => "the PGM header needs a width, a height and a maximum from 1 to 65535"
@@ -104,6 +106,9 @@ fn parse_drawing(bytes: [u8]) -> Mask {
 
   drawing = (bytes.strip_prefix("\u{feff}") else bytes).trim_end()
   if drawing.is_empty() { fail MaskError.no_pixels }
+  if drawing.cut('\n').0.trim_end().is_empty() and drawing.any(is_pixel) {
+    fail MaskError.empty_first_line
+  }
 
   var rows = List<List<Bool>>()
   for line in drawing.split('\n') {
@@ -113,13 +118,15 @@ fn parse_drawing(bytes: [u8]) -> Mask {
 
     row = line.trim_end()
     line_number = rows.size + 1
-    if not row.all(byte => byte is '#' | '.') { fail MaskError.bad_character(line_number) }
+    if not row.all(is_pixel) { fail MaskError.bad_character(line_number) }
     if rows.size > 0 and row.size != rows[0].size { fail MaskError.uneven_row(line_number) }
     rows.push(row.map(byte => byte == '#'))
   }
 
   Mask { width: rows[0].size, rows }
 }
+
+fn is_pixel(byte: u8) -> Bool { byte is '#' | '.' }
 
 type Encoding = plain | raw
 
@@ -128,6 +135,8 @@ fn parse_pgm(after_magic: [u8], encoding: Encoding) -> Mask {
   claim if succeeds and encoding == :raw {
     is_sampled_by(result, after_magic, 1) or is_sampled_by(result, after_magic, 2)
   }
+
+  if after_magic.first() is some(next) and not ends_word(next) { fail MaskError.bad_header }
 
   var reader = PgmReader { rest: after_magic }
   width = reader.word().parse_digits(10) else fail MaskError.bad_header
@@ -160,6 +169,8 @@ fn parse_pgm(after_magic: [u8], encoding: Encoding) -> Mask {
   if not reader.is_finished(encoding) { fail MaskError.extra_data }
   Mask { width: rows[0].size, rows }
 }
+
+fn ends_word(byte: u8) -> Bool { byte.is_space() or byte == '#' }
 
 type PgmReader { rest: [u8] }
 
@@ -209,14 +220,14 @@ fn PgmReader.skip_comment(edit self) {
 fn PgmReader.word(edit self) -> [u8] {
   claim @is_at(old @rest, old @rest.size - @rest.size)
 
-  while @rest.first() is some(first) and (first.is_space() or first == '#') {
+  while @rest.first() is some(first) and ends_word(first) {
     invariant @is_at(old @rest, old @rest.size - @rest.size)
 
     @skip_comment()
     @rest = @rest.trim_start()
   }
 
-  @take_until(byte => byte.is_space() or byte == '#')
+  @take_until(ends_word)
 }
 
 fn PgmReader.sample(edit self, encoding: Encoding, maximum: Int) -> Int {

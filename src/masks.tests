@@ -21,8 +21,9 @@ test "a raw sample may look like a blank or a comment" {
 
 test "a damaged mask is refused" {
   expect parse(each("", "\n", "P2 0 4 255\n")) fails :no_pixels
-  expect parse("##\n#x") fails :bad_character(2)
-  expect parse(each("##\n#", "##\n\n##", "\n##")) fails :uneven_row(2)
+  expect parse(each("##\n#x", "\nP2 1 1 1 1")) fails :bad_character(2)
+  expect parse(each("##\n#", "##\n\n##")) fails :uneven_row(2)
+  expect parse("\n##") fails :empty_first_line
   expect parse(
     each("P2", "P2 1 1 x 0", "P2 1 -1 9 0", "P2 1 1 0 0", "P5 1 1 65536 ab")
   ) fails :bad_header
