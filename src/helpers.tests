@@ -52,3 +52,28 @@ pub fn oval(width: Size, height: Size, margin: Size) -> Silhouette {
 pub fn mask_where(width: Size, height: Size, is_visible: fn(Int, Int) -> Bool) -> Mask {
   Mask { width, rows: List.filled_by(height, y => List.filled_by(width, x => is_visible(x, y))) }
 }
+
+// One of a picture's eight positions, which are its quarter turns and their mirror images.
+pub fn in_position(mask: Mask, position: Size) -> Mask {
+  var rows = copy mask.rows
+  if position % 2 == 1 { rows.reverse() }
+  if position / 2 % 2 == 1 { rows = rows.map(row => row.reversed()) }
+  if position < 4 { return Mask { width: mask.width, rows } }
+  mask_where(rows.size, mask.width, (x, y) => rows[x][y])
+}
+
+// The pixels within `radius` of a segment.
+pub fn stick_between(size: Size, from: (Int, Int), to: (Int, Int), radius: F64) -> Mask {
+  (across, down) = (F64(to.0 - from.0), F64(to.1 - from.1))
+  mask_where(size, size, (column, row) => {
+    (x, y) = (F64(column - from.0), F64(row - from.1))
+    along = ((x * across + y * down) / max(across * across + down * down, 1.0)).clamp(0.0, 1.0)
+    (x - along * across).powi(2) + (y - along * down).powi(2) <= radius * radius
+  })
+}
+
+pub fn drawing_of(mask: Mask) -> Text {
+  mask.rows
+    .map(row => row.map(is_visible => if is_visible { "#" } else { "." }).join(""))
+    .join("\n")
+}

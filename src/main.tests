@@ -1,7 +1,7 @@
 // These tests run the real main on a simulated machine.
 import server/scenarios { CommandResult, run_command, write_file }
 import ./geometry { Point }
-import ./helpers { Pixel, Pixels, small_size }
+import ./helpers { Pixel, Pixels, drawing_of, in_position, mask_where, small_size, stick_between }
 import ./polygons { crosses_itself, holds_pixel, shoelace }
 
 const sample =
@@ -363,6 +363,57 @@ test "a diagonal sprite gets its smallest outline of four or five corners" with 
     expect_outlines(run_on([(1, spark)], "-b 4 -c 0"), ["9,0 9,2 3,9 0,9"])
     expect_outlines(run_on([(3, [wand])], "-b 4 -c 4"), ["17,0 20,2 2,20 0,17"])
     expect_outlines(run_on([(1, [club])], "-b 5 -c 1"), ["0,0 6,0 12,12 9,12 0,3"])
+  })
+}
+
+const baton = """
+  .###.....................
+  ######...................
+  #######..................
+  ########.................
+  .########................
+  ..########...............
+  ...########..............
+  ....########.............
+  .....########............
+  ......########...........
+  .......#########.........
+  ........#########........
+  .........#########.......
+  ...........########......
+  ............########.....
+  .............########....
+  ..............########...
+  ...............########..
+  ................########.
+  .................########
+  ..................#######
+  ...................######
+  .....................###.
+  """
+
+table Stick | best: Str {
+  club      | "63,68 128,120 124,128 58,81"
+  baton     | "17,22 28,22 48,42 45,48"
+  peg       | "21,14 26,21 4,32 0,28"
+}
+
+fn Stick.mask(self) -> Mask {
+  match self {
+    :club => stick_between(128, (122, 121), (64, 76), 4.0)
+    :baton => mask_where(48, 48, (x, y) => baton.lines().get(y - 22)?.get(x - 22) == '#')
+    :peg => stick_between(32, (4, 28), (20, 18), 2.3)
+  }
+}
+
+test "a thick stick gets its smallest outline of four corners, in every position" with scenarios {
+  (stick, position) = (each(Stick.all), each(0..8))
+  mask = in_position(stick.mask(), position)
+  with_tool(() => {
+    ended = run_on([(1, [drawing_of(mask)])], "-b 4 -c 0")
+    if position == 0 { expect_outlines(ended, [stick.best]) }
+    expect shoelace(printed_corners(ended.stdout.lines()[1]))
+      == shoelace(printed_corners(stick.best))
   })
 }
 
