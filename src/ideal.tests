@@ -2,7 +2,7 @@
 // the search.
 import random
 import ./geometry { Point }
-import ./helpers { drawn_mask, points }
+import ./helpers { drawn_mask, in_position, points, stick_between }
 import ./masks { Mask }
 import ./polygons
 import ./safety
@@ -143,6 +143,19 @@ fn stick(edit rng: random.Rng, sides: [Size]) -> Mask {
 pub fn sticks(count: Size, sides: [Size], seed: u32 = 1) -> List<Mask> {
   var rng = random.new(seed)
   List.filled_by(count, _ => stick(edit rng, sides))
+}
+
+// A stick up to 9 pixels thick, anywhere in its sprite. The border is what makes one hard to wrap,
+// so most have a tip that nearly touches one side or two.
+pub fn thick_stick(size: Size, seed: u32) -> Mask {
+  var rng = random.new(seed)
+  thickness = rng.between(2, 9)
+  tip = List.filled_by(2, _ => {
+    if rng.chance(0.8) { thickness / 2 + rng.between(1, 3) } else { rng.below(size) }
+  })
+
+  end = (rng.below(size), rng.below(size))
+  in_position(stick_between(size, (tip[0], tip[1]), end, F64(thickness) / 2.0), rng.below(8))
 }
 
 // The least area of any outline with just so many corners, dented or not. It tries every loop of

@@ -271,3 +271,10 @@ test "100 small sticks are within 0.1% of their smallest outlines in all, and 1.
     expect tally.excess * 1000 < tally.needed and tally.worst < 11
   }
 }
+
+test "a stick up to 9 pixels thick is within 10% of its smallest outline, wherever it lies" (
+  seed: u32,
+) {
+  stick = ideal.thick_stick(24, seed)
+  expect_within_a_tenth(stick, ideal.smallest_areas(stick, 6))
+}
