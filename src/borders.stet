@@ -20,6 +20,25 @@ pub fn for_each_outline(hull: Hull, bounds: Rectangle, visit: fn(List<Point>)) {
   }
 }
 
+// Returns the ends of edges that just clear the pixels, from one point of the border to another.
+// The shortest are where the pixels come nearest to a corner of the sprite.
+pub fn shortest_crossings(hull: Hull, bounds: Rectangle, count: Size) -> List<[Point; 2]> {
+  border = Border(hull, bounds)
+  var edges = List<[Point; 2]>()
+  for at, point in border.points {
+    edges.push([point, corner_at(border.points, at + border.steps_ahead[at])])
+    edges.push([corner_at(border.points, at - border.steps_back[at]), point])
+  }
+
+  var shortest = List<[Point; 2]>()
+  for ends in edges.sorted_by(each => each[0].distance_to(each[1])) {
+    if shortest.size == count { break }
+    shortest.push_unique(ends)
+  }
+
+  shortest
+}
+
 // The points run clockwise. For each, the steps say how many points away its longest edges end.
 type Border { points: List<Point>, steps_ahead: List<Int>, steps_back: List<Int> }
 

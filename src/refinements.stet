@@ -1,5 +1,6 @@
 // Looks for tight outlines with few corners. It starts from given outlines and from those on the
 // sprite's border, and moves their corners. Then it tries the best with a corner more or less.
+// Last, it tries four corners that have one edge across a corner of the sprite.
 import ./borders
 import ./geometry { Point, Rectangle }
 import ./hulls { Hull }
@@ -14,6 +15,9 @@ const shortlist_size = 8
 // Varying the rest of a shortlist too takes much longer, and seldom finds anything.
 const varied_count = 3
 
+// Each edge across a tip takes a search of its own, and the best is nearly always among so many.
+const crossing_count = 32
+
 // Returns a few outlines for each number of corners.
 pub fn refined(starts: [List<Point>], hull: Hull, bounds: Rectangle) -> List<List<Point>> {
   var on_border = Shortlist {}
@@ -26,7 +30,15 @@ pub fn refined(starts: [List<Point>], hull: Hull, bounds: Rectangle) -> List<Lis
 
   for size in 3..most_corners { tight.vary(size, 1, edit mover) }
   for size in reverse 4..most_corners + 1 { tight.vary(size, -1, edit mover) }
-  tight.all()
+
+  // A tip near the border leaves room for only a few edges across it, which moves seldom hit on.
+  // These come last, so that they take no other outline's turn at being varied.
+  var across_tips = Shortlist {}
+  for ends in borders.shortest_crossings(hull, bounds, crossing_count) {
+    across_tips.offer(mover.with_new_edge(ends, 0, 0) else continue)
+  }
+
+  tight.all() + across_tips.all().map(corners => mover.tightened(corners))
 }
 
 // The smallest few outlines with each number of corners, smallest first.
