@@ -1,5 +1,7 @@
 import random
-import ./helpers { Pixels, drawn_mask, mask_where, merged, points, small_mask, small_size }
+import ./helpers {
+  Pixels, drawn_mask, in_position, mask_where, merged, points, small_mask, small_size,
+}
 import ./ideal
 import ./polygons { crosses_itself, holds_pixel, is_split_into }
 import ./safety
@@ -150,4 +152,30 @@ test "a thin X from corner to corner gets a dent on each side" {
 
   // A missed dent would add a quarter of the square.
   expect area_within(found_for(cross), 16) <= 2 * 9 * size
+}
+
+// A ring that fills its sprite, with some rows blanked in its right half.
+fn cut_ring(size: Size, thickness: F64, first_blank: Int, blank_rows: Size) -> Mask {
+  radius = F64(size) / 2.0
+  mask_where(size, size, (x, y) => {
+    distance = (F64(x) + 0.5 - radius).hypot(F64(y) + 0.5 - radius)
+    is_gap = 2 * x >= size and first_blank <= y < first_blank + blank_rows
+    radius - thickness <= distance <= radius and not is_gap
+  })
+}
+
+test "a narrow gap opens the hollow of a large ring" {
+  set_time_limit(120s)
+  (size, first_blank, blank_rows, limit) =
+    each((512, 257, 2, 54_000), (512, 256, 2, 54_000), (1024, 513, 6, 215_000))
+  ring = cut_ring(size, F64(size) / 20.0, first_blank, blank_rows)
+  expect area_within(found_for(ring), 32) <= 2 * limit
+}
+
+test "so does one where every tour would touch itself" {
+  (size, thickness, first_blank) = each((100, 5.0, 38), (200, 4.0, 39))
+  ring = in_position(cut_ring(size, thickness, first_blank, 2), each(0..8))
+
+  // With its hollow, the ring would take over three quarters of the square.
+  expect area_within(found_for(ring), 32) <= 2 * size * size / 4
 }

@@ -522,6 +522,20 @@ test "an arrow gets its smallest outline of four corners, and its two triangles"
   })
 }
 
+test "a gap of two pixels opens the hollow of a long rail" with scenarios {
+  rail = mask_where(600, 12, (x, y) => {
+    is_hollow = 3 <= x < 597 and 3 <= y < 9
+    is_gap = 301 <= x < 303 and y < 3
+    is_notch = y == 11 and 20 <= x <= 70 and x % 10 == 0
+    not (is_hollow or is_gap or is_notch)
+  })
+
+  with_tool(() => {
+    ended = run_on([(1, [drawing_of(rail)])], "-b 12 -c 0 --dents")
+    expect_outlines(ended, ["0,0 301,0 301,3 3,3 3,9 597,9 597,3 303,3 303,0 600,0 600,12 0,12"])
+  })
+}
+
 test "pieces that meet at a point get a neck that doesn't" with scenarios {
   steps = "###....\n".repeat(2) + "...####\n".repeat(3)
   with_tool(() => {
