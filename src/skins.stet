@@ -8,6 +8,11 @@ import ./tallies { Tally }
 pub const most_cells_across = 256
 const most_carved_corners = 2500
 
+// Such cells could close a narrow gap, and hide the hollow behind it. So a sprite that has one is
+// carved in single pixels up to this size, if its edge has at most so many corners a pixel across.
+const most_pixels_across = 1024
+const most_corners_a_pixel = 16
+
 // Filling the smallest dents then leaves enough for any outline to follow.
 const most_dents = 16
 
@@ -15,20 +20,42 @@ const most_dents = 16
 // narrowest gaps, and the other along the hull, where a neck can share an edge with both pieces.
 pub fn around(tally: Tally, hull: [Point]) -> List<List<Point>> {
   box = geometry.bounding_box(hull)
-  var cells_across = min(max(box.right - box.left, box.bottom - box.top), most_cells_across)
-  loop {
-    grid = Grid(tally, box, cells_across)
-    var skins: List<List<Point>> = [grid.carved([])]
-    if skins[0] != grid.edge_of(cell => grid.distances[cell] == 0) {
-      skins.push_unique(grid.carved(hull.map(corner => grid.in_cells(corner))))
+  size = max(box.right - box.left, box.bottom - box.top)
+  if most_cells_across < size <= most_pixels_across and has_narrow_gap(tally, box) {
+    if Grid(tally, box, size).skins(hull, most_corners_a_pixel * size) is some(skins) {
+      return skins
     }
+  }
 
-    if skins.all(skin => skin.size <= most_carved_corners) {
-      return skins.map(skin => smoothed(skin.map(corner => grid.in_pixels(corner))))
+  var cells_across = min(size, most_cells_across)
+  loop {
+    if Grid(tally, box, cells_across).skins(hull, most_carved_corners) is some(skins) {
+      return skins
     }
 
     cells_across /= 2
   }
+}
+
+// Whether a row or a column has a gap that cells could close. One as wide as three cells is safe.
+fn has_narrow_gap(tally: Tally, box: Rectangle) -> Bool {
+  safe = 3 * most_pixels_across / most_cells_across
+  var blanks_above = List.filled(box.right, safe)
+  for y in box.top..box.bottom {
+    var blanks_before = safe
+    for x in box.left..box.right {
+      if tally.count_in(Rectangle { left: x, top: y, right: x + 1, bottom: y + 1 }) == 0 {
+        blanks_before += 1
+        blanks_above[x] += 1
+      } else if 0 < blanks_before < safe or 0 < blanks_above[x] < safe {
+        return true
+      } else {
+        (blanks_before, blanks_above[x]) = (0, 0)
+      }
+    }
+  }
+
+  false
 }
 
 // The box in cells, row by row, with a ring of cells around it that count as carved off.
@@ -69,6 +96,17 @@ fn Grid.new(tally: Tally, box: Rectangle, cells_across: Size) -> Grid {
 
   grid.distances = distances
   grid
+}
+
+// It's none if a skin is too ragged.
+fn Grid.skins(self, hull: [Point], most_corners: Int) -> List<List<Point>>? {
+  var skins: List<List<Point>> = [@carved([])]
+  if skins[0] != @edge_of(cell => @distances[cell] == 0) {
+    skins.push_unique(@carved(hull.map(corner => @in_cells(corner))))
+  }
+
+  if skins.any(skin => skin.size > most_corners) { return none }
+  skins.map(skin => smoothed(skin.map(corner => @in_pixels(corner))))
 }
 
 fn Grid.too_far(self) -> Int { 3 * (@columns + @rows) }
