@@ -147,7 +147,7 @@ fn Annealer.places(edit self, corners: [Point]) -> List<Int> {
   List.filled_by(tries, i => (first + i % (corners.size * 3 / 4)) % corners.size)
 }
 
-// The smallest of the allowed changes to an outline.
+// The smallest of the allowed changes to an outline, which has to be allowed itself.
 type Choice { corners: [Point], best: List<Point>? = none, least_added: Int = Int.max_value() }
 
 // Offers to replace `count` corners, from `first` on.
@@ -166,14 +166,28 @@ fn Choice.offer(edit self, first: Int, count: Size, new: [Point], tally: Tally) 
 
   if added >= @least_added { return }
 
-  // The new edges come first, since they're the ones that may cut a pixel.
+  // The new edges have to cut no pixel, and have the same pixels on their left as the old ones.
+  var gained = tally.count_left_of(last, corner_at(@corners, first + count)) else return
+  for i, corner in new {
+    gained += tally.count_left_of(new.get(i - 1) else before, corner) else return
+  }
+
+  for i in first..=first + count {
+    gained -= tally.count_left_of(corner_at(@corners, i - 1), corner_at(@corners, i))
+      else panic("an edge cuts a pixel")
+  }
+
+  if gained != 0 { return }
+
   var changed: List<Point> = [before]
   changed.extend(new)
   for i in count..@corners.size - 1 { changed.push(corner_at(@corners, first + i)) }
-  if tally.allows(changed) {
-    @best = changed
-    @least_added = added
+  for edge in 0..=new.size {
+    if not tallies.is_clear(changed, edge) { return }
   }
+
+  @best = changed
+  @least_added = added
 }
 
 // A distance either way. Most are a pixel or two, and a few are a good part of `length`.

@@ -2,7 +2,7 @@
 // skins, and then tries the best for each number of corners with a corner more or less.
 import ./annealing { Annealer }
 import ./edges
-import ./geometry { Point }
+import ./geometry { Point, Rectangle }
 import ./masks { Mask }
 import ./outlines { Outline }
 import ./silhouettes { Silhouette }
@@ -33,7 +33,9 @@ pub fn candidates(mask: Mask, silhouette: Silhouette, convex: [Outline]) -> List
 
   wrappings = skins.around(tally, silhouette.hull())
   for skin in wrappings {
-    search.tighten_best(tours.around(skin, silhouette.rectangle()), tally)
+    for start in starts_around(skin, silhouette.rectangle(), tally) {
+      if start.size <= search.useful_corners { search.tighten(start) }
+    }
   }
 
   for outline in convex {
@@ -53,20 +55,45 @@ pub fn candidates(mask: Mask, silhouette: Silhouette, convex: [Outline]) -> List
   search.smallest_by_corners.values().filter(outline => outline.corners.size >= 4)
 }
 
+// The smallest outline that it finds around the skin, for each number of corners in rising order.
+fn starts_around(skin: [Point], bounds: Rectangle, tally: Tally) -> List<List<Point>> {
+  found = tours.around(skin, bounds)
+  allowed = smallest_of(found, tour => tally.allows(tour))
+  if found.all(tour => allowed.any(other => is_about_as_good(other, tour))) { return allowed }
+  smallest_of(allowed + whittled(skin, tally), _ => true)
+}
+
+// Tightening makes up for a tenth more area.
+fn is_about_as_good(corners: [Point], rival: [Point]) -> Bool {
+  corners.size == rival.size and 10 * geometry.area(corners) <= 11 * geometry.area(rival)
+}
+
+fn smallest_of(found: [List<Point>], is_allowed: fn([Point]) -> Bool) -> List<List<Point>> {
+  var smallest = List<List<Point>>()
+  for corners in found.sorted_by(each => (each.size, geometry.area(each))) {
+    if smallest.last()?.size != corners.size and is_allowed(corners) { smallest.push(corners) }
+  }
+
+  smallest
+}
+
+// What's left of a skin as it loses its cheapest corners. That's looser than a tour, but it never
+// touches itself, as every tour through a narrow gap may.
+fn whittled(skin: [Point], tally: Tally) -> List<List<Point>> {
+  var annealer = Annealer(tally), corners = copy skin, found = List<List<Point>>()
+  while corners.size >= 4 {
+    if corners.size <= most_corners { found.push(corners) }
+    corners = annealer.with_corner_less(corners) else break
+  }
+
+  found
+}
+
 type Search {
   annealer: Annealer,
   is_large: Bool,
   useful_corners: Size = most_corners,  // no outline is smaller than the pixels' own edge
   smallest_by_corners: Map<Int, Outline> = Map(),
-}
-
-// Tightens the smallest start that's allowed, for each number of corners.
-fn Search.tighten_best(edit self, take starts: List<List<Point>>, tally: Tally) {
-  starts.sort_by(corners => (corners.size, geometry.area(corners)))
-  for rivals in starts.chunks_by(corners => corners.size) {
-    if rivals[0].size > @useful_corners { break }
-    @tighten(rivals.first_where(corners => tally.allows(corners)) else continue)
-  }
 }
 
 fn Search.add_corner(edit self, size: Size) {
