@@ -2,6 +2,7 @@
 """With --dents, pixel art takes less time than the same shapes drawn large."""
 import math
 import os
+import random
 
 from pictures import areas, where
 
@@ -30,4 +31,23 @@ def coin(x, y):
     return math.hypot(x, y) <= 7 / 8
 
 
+def mixed_shape(rng):
+    """Returns an ellipse, a crescent, a star or a sword."""
+    a, b = rng.random(), rng.random()
+    return rng.choice([
+        lambda x, y: x * x + y * y + (a - 0.5) * x * y <= 0.6 + 0.4 * b,
+        lambda x, y: math.hypot(x, y) <= 1 and math.hypot(x - 0.3 - 0.4 * a, y - b + 0.5) > 0.8,
+        lambda x, y: math.hypot(x, y) <= 0.7 + 0.3 * math.cos(int(3 + 4 * a) * math.atan2(y, x) + 6 * b),
+        lambda x, y: abs(x - y) < 0.25 + 0.2 * a or (abs(x + y - b) < 0.25 and abs(x - y) < 0.9),
+    ])
+
+
 check_speed([drawn(coin, 16, 16)] * 100, [drawn(coin, 128, 128)] * 100)
+
+rng = random.Random(1)
+shapes = [(mixed_shape(rng), rng.randint(8, 20), rng.randint(8, 20)) for _ in range(200)]
+small = [drawn(*each) for each in shapes]
+
+# The speed may cost 0.5% more area than a search three times as long finds.
+assert sum(run(small)) <= 1.005 * 23958.5
+check_speed(small, [drawn(shape, 128, 128) for shape, _, _ in shapes])
