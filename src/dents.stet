@@ -16,6 +16,19 @@ const few_corners = 12
 // On a sprite of up to this many pixels, the best outline hangs on how it meets the grid.
 const tiny_area = 400
 
+// How often each corner is moved, in an outline with few and with more. On a tiny sprite a corner
+// has few places to go. The skin of a large one may be coarse, so its corners have farther to go.
+table Scale | moves_for_few: Size | moves_for_more: Size {
+  tiny      | 80                  | 20
+  medium    | 200                 | 20
+  large     | 200                 | 100
+}
+
+fn scale_of(mask: Mask) -> Scale {
+  if max(mask.width, mask.rows.size) > skins.most_cells_across { return :large }
+  if mask.width * mask.rows.size <= tiny_area { :tiny } else { :medium }
+}
+
 // Returns the smallest outline that it finds for each number of corners from four on. It's given
 // the sprite's convex ones.
 pub fn candidates(mask: Mask, silhouette: Silhouette, convex: [Outline]) -> List<Outline> {
@@ -24,8 +37,7 @@ pub fn candidates(mask: Mask, silhouette: Silhouette, convex: [Outline]) -> List
   edge = edges.traced(Point { x: left, y: top }, (x, y) => mask.rows.get(y)?.get(x) == true)
 
   tally = Tally(mask)
-  is_large = max(mask.width, mask.rows.size) > skins.most_cells_across
-  var search = Search { annealer: Annealer(tally), is_large }
+  var search = Search { annealer: Annealer(tally), scale: scale_of(mask) }
   if edge.size <= most_corners and tally.allows(edge) {
     search.record(edge)
     search.useful_corners = edge.size
@@ -42,13 +54,11 @@ pub fn candidates(mask: Mask, silhouette: Silhouette, convex: [Outline]) -> List
     if outline.corners.size <= 4 { search.record(outline.corners) }
   }
 
-  // Tours are a poor guide to a tiny sprite, and can't move a neck, so those take more trying.
-  is_tiny = mask.width * mask.rows.size <= tiny_area
-  rounds = if is_tiny { 12 } else if wrappings.size > 1 { 4 } else { 2 }
-  for _ in 0..rounds {
-    for size in 3..few_corners + 1 { search.add_corner(size) }
-    for size in reverse 5..few_corners + 2 { search.remove_corner(size) }
-  }
+  // Tours can't move a neck, so separate pieces take more trying.
+  search.vary(few_corners, rounds: if wrappings.size > 1 { 4 } else { 2 })
+
+  // They're a poor guide to a tiny sprite's simplest outlines, too, which are quick to vary.
+  if search.scale == :tiny { search.vary(5, rounds: 10) }
 
   for size in reverse few_corners + 2..most_corners + 1 { search.remove_corner(size) }
   for size in few_corners..most_corners { search.add_corner(size) }
@@ -91,9 +101,17 @@ fn whittled(skin: [Point], tally: Tally) -> List<List<Point>> {
 
 type Search {
   annealer: Annealer,
-  is_large: Bool,
+  scale: Scale,
   useful_corners: Size = most_corners,  // no outline is smaller than the pixels' own edge
   smallest_by_corners: Map<Int, Outline> = Map(),
+}
+
+// Tries to better each outline of up to `most` corners, from those with one more and one less.
+fn Search.vary(edit self, most: Size, rounds: Size) {
+  for _ in 0..rounds {
+    for size in 3..most + 1 { @add_corner(size) }
+    for size in reverse 5..most + 2 { @remove_corner(size) }
+  }
 }
 
 fn Search.add_corner(edit self, size: Size) {
@@ -108,8 +126,7 @@ fn Search.remove_corner(edit self, size: Size) {
 }
 
 fn Search.tighten(edit self, take corners: List<Point>) {
-  // The skin of a large sprite is coarse, so its corners have farther to go.
-  moves = if corners.size <= few_corners { 200 } else if @is_large { 100 } else { 20 }
+  moves = if corners.size <= few_corners { @scale.moves_for_few } else { @scale.moves_for_more }
   @record(@annealer.tightened(corners, moves))
 }
 
