@@ -179,3 +179,12 @@ test "so does one where every tour would touch itself" {
   // With its hollow, the ring would take over three quarters of the square.
   expect area_within(found_for(ring), 32) <= 2 * size * size / 4
 }
+
+test "two or three sparks get a tight outline of six corners, in every position" {
+  three: List<(Int, Int, Int)> = [(33, 17, 12), (10, 95, 9), (58, 45, 19)]
+  two: List<(Int, Int, Int)> = [(38, 18, 17), (111, 109, 14)]
+  (discs, limit) = each((three, 3260), (two, 3420))
+  mask =
+    mask_where(128, 128, (x, y) => discs.any(((a, b, radius)) => is_in_disc(x - a, y - b, radius)))
+  expect area_within(found_for(in_position(mask, each(0..8))), 6) <= 2 * limit
+}
