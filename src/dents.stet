@@ -13,6 +13,9 @@ import ./tours { most_corners }
 // Games can afford this many corners, so most of the time goes to them.
 const few_corners = 12
 
+// A start's necks are thick, so the smallest start isn't always the one that ends up smallest.
+const rival_count = 4
+
 // On a sprite of up to this many pixels, the best outline hangs on how it meets the grid.
 const tiny_area = 400
 
@@ -43,11 +46,16 @@ pub fn candidates(mask: Mask, silhouette: Silhouette, convex: [Outline]) -> List
     search.useful_corners = edge.size
   }
 
-  wrappings = skins.around(tally, silhouette.hull())
-  for skin in wrappings {
-    for start in starts_around(skin, silhouette.rectangle(), tally) {
-      if start.size <= search.useful_corners { search.tighten(start) }
-    }
+  (hull, bounds) = (silhouette.hull(), silhouette.rectangle())
+  wrappings = skins.around(tally, hull)
+  for skin in wrappings { search.tighten_best(starts_around(skin, bounds, tally)) }
+
+  // Moving corners seldom carries a neck around a piece, so each route needs a start of its own.
+  // A tiny sprite would gain too little for the time.
+  if wrappings.size > 1 and search.scale != :tiny {
+    search.tighten_best(
+      skins.by_route(tally, hull).flat_map(skin => starts_around(skin, bounds, tally))
+    )
   }
 
   for outline in convex {
@@ -68,9 +76,9 @@ pub fn candidates(mask: Mask, silhouette: Silhouette, convex: [Outline]) -> List
 // The smallest outline that it finds around the skin, for each number of corners in rising order.
 fn starts_around(skin: [Point], bounds: Rectangle, tally: Tally) -> List<List<Point>> {
   found = tours.around(skin, bounds)
-  allowed = smallest_of(found, tour => tally.allows(tour))
+  allowed = smallest_allowed(found, tally)
   if found.all(tour => allowed.any(other => is_about_as_good(other, tour))) { return allowed }
-  smallest_of(allowed + whittled(skin, tally), _ => true)
+  smallest_allowed(allowed + whittled(skin, tally), tally)
 }
 
 // Tightening makes up for a tenth more area.
@@ -78,10 +86,10 @@ fn is_about_as_good(corners: [Point], rival: [Point]) -> Bool {
   corners.size == rival.size and 10 * geometry.area(corners) <= 11 * geometry.area(rival)
 }
 
-fn smallest_of(found: [List<Point>], is_allowed: fn([Point]) -> Bool) -> List<List<Point>> {
+fn smallest_allowed(found: [List<Point>], tally: Tally) -> List<List<Point>> {
   var smallest = List<List<Point>>()
   for corners in found.sorted_by(each => (each.size, geometry.area(each))) {
-    if smallest.last()?.size != corners.size and is_allowed(corners) { smallest.push(corners) }
+    if smallest.last()?.size != corners.size and tally.allows(corners) { smallest.push(corners) }
   }
 
   smallest
@@ -104,6 +112,16 @@ type Search {
   scale: Scale,
   useful_corners: Size = most_corners,  // no outline is smaller than the pixels' own edge
   smallest_by_corners: Map<Int, Outline> = Map(),
+}
+
+// Tightens the smallest starts for each number of corners.
+fn Search.tighten_best(edit self, take starts: List<List<Point>>) {
+  starts.sort_by(corners => (corners.size, geometry.area(corners)))
+  for rivals in starts.chunks_by(corners => corners.size) {
+    if rivals[0].size > @useful_corners { break }
+    count = if rivals[0].size <= few_corners { rival_count } else { 1 }
+    for corners in rivals.first_items(count) { @tighten(corners) }
+  }
 }
 
 // Tries to better each outline of up to `most` corners, from those with one more and one less.

@@ -2,6 +2,7 @@
 // them once empty cells are carved off from the outside, as long as the rest holds together.
 import ./edges
 import ./geometry { Point, Rectangle, corner_at, turn }
+import ./necks { Neck }
 import ./tallies { Tally }
 
 // A large or ragged sprite is carved in cells of several pixels, to stay within these.
@@ -15,6 +16,12 @@ const most_corners_a_pixel = 16
 
 // Filling the smallest dents then leaves enough for any outline to follow.
 const most_dents = 16
+
+// There are many routes for necks, so their skins are rougher. Among many pieces, the two necks
+// that a route places matter little.
+const route_cells_across = 128
+const route_dents = 4
+const most_routed_pieces = 6
 
 // Takes the hull of the visible pixels. Separate pieces get two skins. One has its necks across the
 // narrowest gaps, and the other along the hull, where a neck can share an edge with both pieces.
@@ -35,6 +42,18 @@ pub fn around(tally: Tally, hull: [Point]) -> List<List<Point>> {
 
     cells_across /= 2
   }
+}
+
+// A skin for each route that necks could take between the largest pieces.
+pub fn by_route(tally: Tally, hull: [Point]) -> List<List<Point>> {
+  grid = Grid(tally, geometry.bounding_box(hull), route_cells_across)
+  pieces = grid.pieces()
+  if pieces.size > most_routed_pieces { return [] }
+
+  var skins = List<List<Point>>()
+  for route in necks.routes(pieces) { skins.push_unique(grid.carved(route)) }
+  skins.retain(skin => skin.size <= most_carved_corners)
+  skins.map(skin => smoothed(skin.map(corner => grid.in_pixels(corner)), route_dents))
 }
 
 // Whether a row or a column has a gap that cells could close. One as wide as three cells is safe.
@@ -102,11 +121,11 @@ fn Grid.new(tally: Tally, box: Rectangle, cells_across: Size) -> Grid {
 fn Grid.skins(self, hull: [Point], most_corners: Int) -> List<List<Point>>? {
   var skins: List<List<Point>> = [@carved([])]
   if skins[0] != @edge_of(cell => @distances[cell] == 0) {
-    skins.push_unique(@carved(hull.map(corner => @in_cells(corner))))
+    skins.push_unique(@carved(necks.along(hull.map(corner => @in_cells(corner)))))
   }
 
   if skins.any(skin => skin.size > most_corners) { return none }
-  skins.map(skin => smoothed(skin.map(corner => @in_pixels(corner))))
+  skins.map(skin => smoothed(skin.map(corner => @in_pixels(corner)), most_dents))
 }
 
 fn Grid.too_far(self) -> Int { 3 * (@columns + @rows) }
@@ -139,9 +158,29 @@ fn Grid.edge_of(self, is_inside: fn(Int) -> Bool) -> List<Point> {
   edges.traced(Point { x, y: 0 }, (column, row) => is_inside(@cell(column, row)))
 }
 
-// Carves the farthest cells first, and those along the rim last, so necks are left where they are.
-fn Grid.carved(self, rim: [Point]) -> List<Point> {
-  ranks = @ranks(rim)
+// The edge of each piece, from the largest down.
+fn Grid.pieces(self) -> List<List<Point>> {
+  var pieces = List<List<Point>>(), is_new = @distances.map(distance => distance == 0)
+  for y in 0..@rows {
+    for x in 0..@columns {
+      if not is_new[@cell(x, y)] { continue }
+      pieces.push(edges.traced(Point { x, y }, (column, row) => is_new[@cell(column, row)]))
+
+      var reached: List<Int> = [@cell(x, y)]
+      while reached.pop() is some(cell) {
+        if not is_new[cell] { continue }
+        is_new[cell] = false
+        for step in @ring() { reached.push(cell + step) }
+      }
+    }
+  }
+
+  pieces.sorted_by(piece => -geometry.area(piece))
+}
+
+// Carves the farthest cells first, and those along the route last, so necks are left there.
+fn Grid.carved(self, route: [Neck]) -> List<Point> {
+  ranks = @ranks(route)
   ring = @ring()
   var is_kept = List.filled(ranks.size, false), is_waiting = List.filled(ranks.size, false)
   var waiting = Heap<(Int, Int)>()
@@ -173,10 +212,10 @@ fn Grid.carved(self, rim: [Point]) -> List<Point> {
 }
 
 // Cells of higher rank are carved sooner, and those of rank 0 never.
-fn Grid.ranks(self, rim: [Point]) -> List<Int> {
+fn Grid.ranks(self, route: [Neck]) -> List<Int> {
   var ranks = @distances.map(distance => if distance == 0 { 0 } else { distance + @too_far() })
-  for i, a in rim {
-    b = corner_at(rim, i + 1)
+  for neck in route {
+    (a, b) = (neck.from, neck.to)
     steps = max((b.x - a.x).abs(), (b.y - a.y).abs())
     for step in 0..steps {
       (x, y) = (a.x + (b.x - a.x) * step / steps, a.y + (b.y - a.y) * step / steps)
@@ -201,9 +240,9 @@ fn can_go(cell: Int, ring: [Int; 8], is_kept: [Bool]) -> Bool {
 }
 
 // Fills the smallest dents, which turns stairs into slopes.
-fn smoothed(take skin: List<Point>) -> List<Point> {
+fn smoothed(take skin: List<Point>, dents_left: Size) -> List<Point> {
   var turns = List.filled_by(skin.size, at => turn_at(skin, at))
-  while turns.count(each => each < 0) > most_dents {
+  while turns.count(each => each < 0) > dents_left {
     var smallest: Int? = none
     for at, each in turns {
       if each < 0

@@ -20,6 +20,12 @@ test "a skin holds every piece, and never touches itself" (pixels: Pixels) {
   expect skins_of(mask).all(skin => safety.is_safe_with_dents(skin, mask))
 }
 
+test "so does the skin for each route" (pixels: Pixels) {
+  mask = small_mask(pixels)
+  expect by_route(Tally(mask), merged([mask]).hull())
+    .all(skin => safety.is_safe_with_dents(skin, mask))
+}
+
 test "so does that of a large or ragged sprite, which is carved in larger cells" {
   (width, height) = each((300, 301), (2, 999), (999, 3), (100, 100))
   var rng = random.new(1)
