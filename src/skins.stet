@@ -242,23 +242,28 @@ fn can_go(cell: Int, ring: [Int; 8], is_kept: [Bool]) -> Bool {
 // Fills the smallest dents, which turns stairs into slopes.
 fn smoothed(take skin: List<Point>, dents_left: Size) -> List<Point> {
   var turns = List.filled_by(skin.size, at => turn_at(skin, at))
+  var is_blocked = List.filled(skin.size, false)  // by another part of the skin
   while turns.count(each => each < 0) > dents_left {
-    var smallest: Int? = none
+    var gone: Int? = none, smallest = Int.min_value()
     for at, each in turns {
-      if each < 0
-          and each > (smallest.map(rival => turns[rival]) else Int.min_value())
-          and can_fill(skin, at) {
-        smallest = at
-      }
+      if smallest < each < 0 and not is_blocked[at] { (gone, smallest) = (at, each) }
     }
 
-    var gone = smallest
-    if gone is none { break }
+    dent = gone else break
+    if not can_fill(skin, dent) {
+      is_blocked[dent] = true
+      continue
+    }
+
     while gone is some(at) {
       _ = skin.remove(at)
       _ = turns.remove(at)
+      _ = is_blocked.remove(at)
       neighbors = [(at + skin.size - 1) % skin.size, at % skin.size]
-      for next in neighbors { turns[next] = turn_at(skin, next) }
+      for next in neighbors {
+        (turns[next], is_blocked[next]) = (turn_at(skin, next), false)
+      }
+
       gone = turns.find(0)  // A neighbor may now be in line with its own.
     }
   }
