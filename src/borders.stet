@@ -24,20 +24,22 @@ pub fn for_each_outline(hull: Hull, bounds: Rectangle, visit: fn(List<Point>)) {
 // The shortest are where the pixels come nearest to a corner of the sprite.
 pub fn shortest_crossings(hull: Hull, bounds: Rectangle, count: Size) -> List<[Point; 2]> {
   border = Border(hull, bounds)
-  var edges = List<[Point; 2]>()
-  for at, point in border.points {
-    edges.push([point, corner_at(border.points, at + border.steps_ahead[at])])
-    edges.push([corner_at(border.points, at - border.steps_back[at]), point])
-  }
-
   var shortest = List<[Point; 2]>()
-  for ends in edges.sorted_by(each => each[0].distance_to(each[1])) {
-    if shortest.size == count { break }
-    shortest.push_unique(ends)
+  for at, point in border.points {
+    ahead = corner_at(border.points, at + border.steps_ahead[at])
+    back = corner_at(border.points, at - border.steps_back[at])
+    for ends in [[point, ahead], [back, point]] {
+      rank = shortest.partition_point(rival => length(rival) <= length(ends))
+      if rank == count or shortest.has(ends) { continue }
+      shortest.insert(rank, ends)
+      shortest.truncate(count)
+    }
   }
 
   shortest
 }
+
+fn length(ends: [Point; 2]) -> F64 { ends[0].distance_to(ends[1]) }
 
 // The points run clockwise. For each, the steps say how many points away its longest edges end.
 type Border { points: List<Point>, steps_ahead: List<Int>, steps_back: List<Int> }
