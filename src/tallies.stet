@@ -3,6 +3,9 @@
 import ./geometry { Point, Rectangle, are_apart, turn }
 import ./masks { Mask }
 
+// Where an edge passes no pixel, it's followed this many rows at a time.
+const leap_rows = 32
+
 // For each point of the grid, row by row, it has how many pixels are visible above and left of it.
 pub type Tally { pub readonly width: Size, pub readonly height: Size, counts: List<Int> }
 
@@ -58,15 +61,22 @@ pub fn Tally.count_left_of(self, a: Point, b: Point) -> Int? {
 fn Tally.count_by_strips(self, a: Point, b: Point, x_stride: Int, y_stride: Int) -> Int? {
   (top, bottom) = if a.y < b.y { (a, b) } else { (b, a) }
   (across, down) = (bottom.x - top.x, bottom.y - top.y)
-  var total = 0
-  for row in 0..down {
+  var total = 0, row = 0, careful_until = 0
+  while row < down {
+    rows = if careful_until <= row <= down - leap_rows { leap_rows } else { 1 }
     entry = top.x * down + across * row
-    start = (top.y + row) * y_stride
-    left = start + (entry + min(across, 0)) / down * x_stride
-    right = start + (entry + max(across, 0) + down - 1) / down * x_stride
-    count = @counts[left + y_stride] - @counts[left]
-    if @counts[right + y_stride] - @counts[right] != count { return none }
-    total += count
+    (start, depth) = ((top.y + row) * y_stride, rows * y_stride)
+    left = start + (entry + min(across, 0) * rows) / down * x_stride
+    right = start + (entry + max(across, 0) * rows + down - 1) / down * x_stride
+    count = @counts[left + depth] - @counts[left]
+    if @counts[right + depth] - @counts[right] == count {
+      total += count
+      row += rows
+    } else if rows == 1 {
+      return none
+    } else {
+      careful_until = row + rows
+    }
   }
 
   if a.y < b.y { total } else { -total }

@@ -1,5 +1,5 @@
 import random
-import ./helpers { Pixels, drawn_mask, points, small_mask, small_size }
+import ./helpers { Pixels, drawn_mask, mask_where, points, small_mask, small_size }
 import ./safety
 
 test "an edge counts the pixels on its left, unless it cuts one" {
@@ -20,6 +20,23 @@ test "it allows just the outlines that pass the safety check" (pixels: Pixels, s
     if rng.chance(0.5) { _ = changed.remove(rng.below(changed.size)) }
     corner = Point { x: rng.between(0, small_size), y: rng.between(0, small_size) }
     changed.insert(rng.below(changed.size), corner)
+    expect tally.allows(changed) == safety.is_safe_with_dents(changed, mask)
+    if tally.allows(changed) { corners = changed }
+  }
+}
+
+test "so it does where edges are long enough to leap over blank rows" (seed: u32) {
+  var rng = random.new(seed)
+  mask = mask_where(150, 150, (x, y) => rng.chance(0.002) or (x, y) == (70, 80))
+  tally = Tally(mask)
+  var corners = Rectangle { left: 0, top: 0, right: 150, bottom: 150 }.corners()
+  for _ in 0..100 {
+    var changed = copy corners
+    changed.insert(rng.below(changed.size), Point {
+      x: rng.between(0, 150),
+      y: rng.between(0, 150),
+    })
+
     expect tally.allows(changed) == safety.is_safe_with_dents(changed, mask)
     if tally.allows(changed) { corners = changed }
   }

@@ -151,3 +151,12 @@ started = time.monotonic()
 [entry] = run_with_dents("-b32", "-c0", "--padding", "64")["sprites"]
 assert time.monotonic() - started < 30 and entry["saved"] > 0, entry
 check_dented_outline(entry, [run for x, y in specks for run in square(x, y, 64)])
+
+# So may a few specks, whose necks cross the whole sprite by every route.
+specks = [(5, 9), (4090, 3), (2, 4088), (4080, 4091), (2048, 2000)]
+write_specks(specks)
+
+started = time.monotonic()
+[entry] = run_with_dents("-b32", "-c0")["sprites"]
+assert time.monotonic() - started < 30, entry
+check_dented_outline(entry, [(y, x, x + 1) for x, y in specks])
