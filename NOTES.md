@@ -1,11 +1,5 @@
 # Notes
 
-## Open questions about the spec
-- What should `--padding` do where a margin would reach past the sprite's rectangle? The ticket wants every
-  pixel of the margin inside the outline, but SPEC.md says that an outline never leaves the rectangle. The
-  spec's rule is kept: the margin stops at the border, with no warning, and is whole everywhere else. A
-  picture that needs its full margin there has to be exported with more blank space around it.
-
 ## Rules that must always hold
 1. No visible pixel is cut off, even partly, in any frame of its animation.
 2. An outline never crosses or touches itself.
@@ -33,6 +27,11 @@
   neighbors.
 - A dented outline is one loop with no holes, of at most 32 corners. Separate pieces are joined by a neck
   that never narrows to a point.
+- With `--dents`, a level or upright gap of two pixels or more opens the hollow behind it, within
+  README.md's limits. Those go by the box around the visible pixels, and not by the sprite's rectangle.
+- With `--dents` and 6, 8 or 12 corners, at most one sprite of two or three sparks in 200 differs by over
+  10% in area between its quarter turns and their mirror images.
+- With `--dents`, pixel art of up to 20x20 takes less time than the same shapes at 128x128.
 - An inward corner counts and costs like any other. A dented outline is chosen only if it's smaller than
   every convex one found with no more corners.
 - With `--dents`, where the visible pixels with holes filled form one piece whose edge has at most 32

@@ -50,7 +50,7 @@ table Shape | limits: (Int, Int) | today: (Int, Int) {
   sword     | (2680, 1980)       | (2452, 1799)
   crescent  | (5760, 5040)       | (5282, 4629)
   star      | (3460, 2910)       | (3202, 2641)
-  sparks    | (3740, 3240)       | (3517, 2977)
+  sparks    | (3740, 3240)       | (3470, 2963)
 }
 
 fn Shape.shows(self, x: Int, y: Int) -> Bool {
