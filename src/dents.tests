@@ -188,3 +188,14 @@ test "two or three sparks get a tight outline of six corners, in every position"
     mask_where(128, 128, (x, y) => discs.any(((a, b, radius)) => is_in_disc(x - a, y - b, radius)))
   expect area_within(found_for(in_position(mask, each(0..8))), 6) <= 2 * limit
 }
+
+test "so do sparks whose best neck is an elbow outside their hull" {
+  mask = mask_where(128, 128, (x, y) => {
+    is_in_disc(x - 7, y - 118, 7)
+      or is_in_disc(x - 97, y - 19, 13)
+      or is_in_disc(x - 101, y - 42, 7)
+  })
+
+  // The smallest known has 2651.5.
+  expect area_within(found_for(in_position(mask, each(0..8))), 6) <= 2 * 2780
+}
