@@ -65,7 +65,7 @@ pub fn candidates(mask: Mask, silhouette: Silhouette, convex: [Outline]) -> List
   // Tours can't move a neck, so separate pieces take more trying.
   search.vary(few_corners, rounds: if wrappings.size > 1 { 4 } else { 2 })
 
-  // They're a poor guide to a tiny sprite's simplest outlines, too, which are quick to vary.
+  // Tours are a poor guide to a tiny sprite's simplest outlines, which are quick to vary.
   if search.scale == :tiny { search.vary(5, rounds: 10) }
 
   for size in reverse few_corners + 2..most_corners + 1 { search.remove_corner(size) }

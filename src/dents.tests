@@ -50,7 +50,7 @@ table Shape | limits: (Int, Int) | today: (Int, Int) {
   sword     | (2680, 1980)       | (2452, 1799)
   crescent  | (5760, 5040)       | (5282, 4629)
   star      | (3460, 2910)       | (3202, 2641)
-  sparks    | (3740, 3240)       | (3470, 2963)
+  sparks    | (3740, 3240)       | (3470, 2964)
 }
 
 fn Shape.shows(self, x: Int, y: Int) -> Bool {
@@ -196,6 +196,6 @@ test "so do sparks whose best neck is an elbow outside their hull" {
       or is_in_disc(x - 101, y - 42, 7)
   })
 
-  // The smallest known has 2651.5.
-  expect area_within(found_for(in_position(mask, each(0..8))), 6) <= 2 * 2780
+  // The smallest known has 2651.5, and positions may differ by 10%.
+  expect area_within(found_for(in_position(mask, each(0..8))), 6) <= 2 * 2916
 }

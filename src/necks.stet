@@ -1,11 +1,18 @@
 // Proposes where the necks between a sprite's separate pieces could run. One that lies along a
 // tangent of both pieces can share an edge with each, so it takes the fewest corners.
-import ./geometry { Point, corner_at, turn }
+import ./geometry { Point, Rectangle, corner_at, turn }
 
 pub data Neck { from: Point, to: Point }
 
 pub fn along(hull: [Point]) -> List<Neck> {
   List.filled_by(hull.size, i => Neck { from: hull[i], to: corner_at(hull, i + 1) })
+}
+
+// The routes by each corner of the box around the pieces. Where the border leaves no room for a
+// straight neck's edges, two slim triangles can meet there.
+pub fn elbows(box: Rectangle) -> List<List<Neck>> {
+  sides = along(box.corners())
+  List.filled_by(4, i => [sides[i], sides[(i + 1) % 4]])
 }
 
 // Takes the corners of each piece, and returns ways to join the first two or three.

@@ -48,10 +48,11 @@ pub fn around(tally: Tally, hull: [Point]) -> List<List<Point>> {
 pub fn by_route(tally: Tally, hull: [Point]) -> List<List<Point>> {
   grid = Grid(tally, geometry.bounding_box(hull), route_cells_across)
   pieces = grid.pieces()
-  if pieces.size > most_routed_pieces { return [] }
+  if not (2 <= pieces.size <= most_routed_pieces) { return [] }
 
   var skins = List<List<Point>>()
-  for route in necks.routes(pieces) { skins.push_unique(grid.carved(route)) }
+  cells = Rectangle { left: 0, top: 0, right: grid.columns, bottom: grid.rows }
+  for route in necks.routes(pieces) + necks.elbows(cells) { skins.push_unique(grid.carved(route)) }
   skins.retain(skin => skin.size <= most_carved_corners)
   skins.map(skin => smoothed(skin.map(corner => grid.in_pixels(corner)), route_dents))
 }

@@ -56,7 +56,7 @@ pub fn Tally.count_left_of(self, a: Point, b: Point) -> Int? {
   @before(b.x, b.y) - @before(a.x, a.y) - above
 }
 
-// Counts row by row. The strides say how far apart the counts of neighboring points are, so with x
+// Counts by rows. The strides say how far apart the counts of neighboring points are, so with x
 // and y swapped it counts by columns.
 fn Tally.count_by_strips(self, a: Point, b: Point, x_stride: Int, y_stride: Int) -> Int? {
   (top, bottom) = if a.y < b.y { (a, b) } else { (b, a) }
