@@ -6,6 +6,7 @@ import os
 import random
 import subprocess
 import time
+from concurrent.futures import ThreadPoolExecutor
 
 SPRITES = 2000
 BUDGET = 6 * SPRITES
@@ -116,6 +117,9 @@ for i in range(SPRITES):
 with open("sprites.json", "w") as out:
     json.dump({"sprites": sprites}, out)
 
+# This run is the longest, so it goes on beside the next.
+dented_run = ThreadPoolExecutor().submit(run_with_dents, f"-b{BUDGET}", f"-c{CORNER_COST}")
+
 command = [os.environ["PROGRAM"], ".", f"-b{BUDGET}", f"-c{CORNER_COST}", "--json"]
 report = json.loads(subprocess.check_output(command))
 entries, total = report["sprites"], report["total"]
@@ -128,7 +132,7 @@ for entry, frames in zip(entries, animations):
 assert total["corners"] == sum(len(entry["outline"]) for entry in entries) == BUDGET
 assert total["saved"] == sum(e["saved"] * s["appearances"] for e, s in zip(entries, sprites))
 
-dented = run_with_dents(f"-b{BUDGET}", f"-c{CORNER_COST}")
+dented = dented_run.result()
 assert dented["total"]["corners"] == BUDGET and dented["total"]["net_saved"] > total["net_saved"]
 for entry, frames in zip(dented["sprites"], animations, strict=True):
     runs = [(y, *span) for spans in frames for y, span in enumerate(spans) if span[0] < span[1]]
