@@ -9,7 +9,7 @@ const side_length = 2
 const diagonal_length = 3
 
 pub type Carver {
-  grid: read Grid,
+  pub readonly grid: read Grid,
   distances: List<Int>,  // from each cell to the nearest filled one, in half cells
 }
 

@@ -5,6 +5,7 @@ import ./edges
 import ./geometry { Point, Rectangle }
 import ./masks { Mask }
 import ./outlines { Outline }
+import ./resolutions
 import ./silhouettes { Silhouette }
 import ./skins
 import ./tallies { Tally }
@@ -28,7 +29,7 @@ table Scale | moves_for_few: Size | moves_for_more: Size {
 }
 
 fn scale_of(mask: Mask) -> Scale {
-  if max(mask.width, mask.rows.size) > skins.most_cells_across { return :large }
+  if max(mask.width, mask.rows.size) > resolutions.most_cells_across { return :large }
   if mask.width * mask.rows.size <= tiny_area { :tiny } else { :medium }
 }
 
