@@ -2,76 +2,49 @@
 // skins, and then tries the best for each number of corners with a corner more or less.
 import ./annealing { Annealer }
 import ./edges
+import ./efforts { Effort, few_corners, simplest_corners }
 import ./geometry { Point, Rectangle }
 import ./masks { Mask }
 import ./outlines { Outline }
-import ./resolutions
 import ./silhouettes { Silhouette }
 import ./skins
 import ./tallies { Tally }
 import ./tours { most_corners }
 
-// Games can afford this many corners, so most of the time goes to them.
-const few_corners = 12
-
 // A start's necks are thick, so the smallest start isn't always the one that ends up smallest.
 const rival_count = 4
-
-// On a sprite of up to this many pixels, the best outline hangs on how it meets the grid.
-const tiny_area = 400
-
-// How often each corner is moved, in an outline with few and with more. On a tiny sprite a corner
-// has few places to go. The skin of a large one may be coarse, so its corners have farther to go.
-table Scale | moves_for_few: Size | moves_for_more: Size {
-  tiny      | 80                  | 20
-  medium    | 200                 | 20
-  large     | 200                 | 100
-}
-
-fn scale_of(mask: Mask) -> Scale {
-  if max(mask.width, mask.rows.size) > resolutions.most_cells_across { return :large }
-  if mask.width * mask.rows.size <= tiny_area { :tiny } else { :medium }
-}
 
 // Returns the smallest outline that it finds for each number of corners from four on. It's given
 // the sprite's convex ones.
 pub fn candidates(mask: Mask, silhouette: Silhouette, convex: [Outline]) -> List<Outline> {
-  top = mask.rows.find_where(row => row.has(true)) else return []
-  left = mask.rows[top].find(true) else panic("the row has a visible pixel")
-  edge = edges.traced(Point { x: left, y: top }, (x, y) => mask.rows.get(y)?.get(x) == true)
+  edge = first_edge(mask) else return []
+  (tally, hull, bounds) = (Tally(mask), silhouette.hull(), silhouette.rectangle())
+  wrapping = skins.around(tally, hull)
+  effort = efforts.for_sprite(mask, wrapping.has_separate_pieces())
 
-  tally = Tally(mask)
-  var search = Search { annealer: Annealer(tally), scale: scale_of(mask) }
-  if edge.size <= most_corners and tally.allows(edge) {
-    search.record(edge)
-    search.useful_corners = edge.size
-  }
-
-  (hull, bounds) = (silhouette.hull(), silhouette.rectangle())
-  wrappings = skins.around(tally, hull)
-  for skin in wrappings { search.tighten_best(starts_around(skin, bounds, tally)) }
-
-  // Moving corners seldom carries a neck around a piece, so each route needs a start of its own.
-  // A tiny sprite would gain too little for the time.
-  if wrappings.size > 1 and search.scale != :tiny {
-    search.tighten_best(
-      skins.by_route(tally, hull).flat_map(skin => starts_around(skin, bounds, tally))
-    )
+  var search = Search { annealer: Annealer(tally), effort }
+  if edge.size <= most_corners and tally.allows(edge) { search.record_exact(edge) }
+  for skin in wrapping.skins { search.tighten_best(starts_around(skin, bounds, tally)) }
+  if effort.tries_routes {
+    routed = skins.by_route(tally, hull)
+    search.tighten_best(routed.flat_map(skin => starts_around(skin, bounds, tally)))
   }
 
   for outline in convex {
     if outline.corners.size <= 4 { search.record(outline.corners) }
   }
 
-  // Tours can't move a neck, so separate pieces take more trying.
-  search.vary(few_corners, rounds: if wrappings.size > 1 { 4 } else { 2 })
-
-  // Tours are a poor guide to a tiny sprite's simplest outlines, which are quick to vary.
-  if search.scale == :tiny { search.vary(5, rounds: 10) }
-
-  for size in reverse few_corners + 2..most_corners + 1 { search.remove_corner(size) }
-  for size in few_corners..most_corners { search.add_corner(size) }
+  search.vary(few_corners, effort.rounds)
+  search.vary(simplest_corners, effort.simplest_rounds)
+  search.vary_the_rest()
   search.smallest_by_corners.values().filter(outline => outline.corners.size >= 4)
+}
+
+// The edge of the piece that has the first visible pixel. It's none if the sprite is blank.
+fn first_edge(mask: Mask) -> List<Point>? {
+  top = try mask.rows.find_where(row => row.has(true))
+  left = mask.rows[top].find(true) else panic("the row has a visible pixel")
+  edges.traced(Point { x: left, y: top }, (x, y) => mask.rows.get(y)?.get(x) == true)
 }
 
 // The smallest outline that it finds around the skin, for each number of corners in rising order.
@@ -110,9 +83,15 @@ fn whittled(skin: [Point], tally: Tally) -> List<List<Point>> {
 
 type Search {
   annealer: Annealer,
-  scale: Scale,
-  useful_corners: Size = most_corners,  // no outline is smaller than the pixels' own edge
+  effort: Effort,
+  useful_corners: Size = most_corners,
   smallest_by_corners: Map<Int, Outline> = Map(),
+}
+
+// Takes the pixels' own edge. No outline is smaller, so more corners than it has are no use.
+fn Search.record_exact(edit self, edge: [Point]) {
+  @record(edge)
+  @useful_corners = edge.size
 }
 
 // Tightens the smallest starts for each number of corners.
@@ -133,6 +112,12 @@ fn Search.vary(edit self, most: Size, rounds: Size) {
   }
 }
 
+// The outlines with more than a few corners get one pass down and one up.
+fn Search.vary_the_rest(edit self) {
+  for size in reverse few_corners + 2..most_corners + 1 { @remove_corner(size) }
+  for size in few_corners..most_corners { @add_corner(size) }
+}
+
 fn Search.add_corner(edit self, size: Size) {
   if size >= @useful_corners { return }
   outline = @smallest_by_corners.get(size) else return
@@ -145,7 +130,7 @@ fn Search.remove_corner(edit self, size: Size) {
 }
 
 fn Search.tighten(edit self, take corners: List<Point>) {
-  moves = if corners.size <= few_corners { @scale.moves_for_few } else { @scale.moves_for_more }
+  moves = if corners.size <= few_corners { @effort.moves_for_few } else { @effort.moves_for_more }
   @record(@annealer.tightened(corners, moves))
 }
 

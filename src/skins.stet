@@ -11,9 +11,15 @@ import ./tallies { Tally }
 // Smoothing leaves this many dents, which is enough for any outline to follow.
 const close_dents = 16
 
-// Takes the hull of the visible pixels. Separate pieces get two skins. One has its necks across the
-// narrowest gaps, and the other along the hull, where a neck can share an edge with both pieces.
-pub fn around(tally: Tally, hull: [Point]) -> List<List<Point>> {
+// The first skin has any necks across the narrowest gaps. A second has them along the hull, where a
+// neck can share an edge with both pieces, and it's left out if that carves the same cells.
+pub data Wrapping { skins: List<List<Point>> }
+
+// Pieces count as separate if there's a choice of where to join them.
+pub fn Wrapping.has_separate_pieces(self) -> Bool { @skins.size > 1 }
+
+// Takes the hull of the visible pixels.
+pub fn around(tally: Tally, hull: [Point]) -> Wrapping {
   box = geometry.bounding_box(hull)
   for resolution in resolutions.to_try(tally, box) {
     grid = Grid(tally, box, resolution.cells_across)
@@ -23,7 +29,7 @@ pub fn around(tally: Tally, hull: [Point]) -> List<List<Point>> {
     has_necks = carvings.edges[0] != grid.first_edge(grid.is_filled)
     along_hull = necks.along(hull.map(corner => grid.in_cells(corner)))
     if has_necks and not carvings.add(along_hull) { continue }
-    return carvings.skins(close_dents)
+    return Wrapping { skins: carvings.skins(close_dents) }
   }
 
   panic("a single cell isn't ragged")

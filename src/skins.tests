@@ -3,7 +3,7 @@ import ./helpers { Pixels, drawn_mask, merged, points, small_mask }
 import ./masks { Mask }
 import ./safety
 
-fn skins_of(mask: Mask) -> List<List<Point>> { around(Tally(mask), merged([mask]).hull()) }
+fn skins_of(mask: Mask) -> List<List<Point>> { around(Tally(mask), merged([mask]).hull()).skins }
 
 test "one piece has one skin, which is its edge" {
   expect skins_of(drawn_mask("..... .#.#. .###."))
