@@ -1,8 +1,8 @@
 // Tightens an outline that may have dents, by moving its corners at random. At first it also takes
 // moves that add a little area, which lets it out of dead ends.
 import random
-import ./geometry { HalfPixels, Point, corner_at, turn }
-import ./tallies { Tally, after }
+import ./geometry { HalfPixels, Point, corner_at, index_after, is_simple_edge, turn }
+import ./tallies { Tally }
 
 // How many places it tries for a corner that's added, or that replaces two.
 const tries = 200
@@ -15,12 +15,13 @@ pub fn Annealer.new(tally: Tally) -> Annealer { Annealer { tally } }
 // Returns the smallest outline that it passes in about `moves` tries for each corner.
 pub fn Annealer.tightened(edit self, take corners: List<Point>, moves: Size) -> List<Point> {
   var counts = List.filled_by(corners.size, i => {
-    @tally.count_left_of(corners[i], corners[after(i, corners)]) else panic("an edge cuts a pixel")
+    @tally.count_left_of(corners[i], corners[index_after(i, corners)])
+      else panic("an edge cuts a pixel")
   })
 
   // The longer the edges are, the more area a move is likely to add.
   length = List
-      .filled_by(corners.size, i => corners[i].distance_to(corners[after(i, corners)]))
+      .filled_by(corners.size, i => corners[i].distance_to(corners[index_after(i, corners)]))
       .sum()
     / F64(corners.size)
   var allowance = 0.3 * length * length.sqrt() + 4.0
@@ -51,9 +52,10 @@ pub fn Annealer.tightened(edit self, take corners: List<Point>, moves: Size) -> 
 data Move { before: Int, start: Point, end: Point }
 
 fn Annealer.random_move(edit self, corners: [Point], before: Int) -> Move {
-  second = after(before, corners)
-  third = after(second, corners)
-  (a, b, c, d) = (corners[before], corners[second], corners[third], corners[after(third, corners)])
+  second = index_after(before, corners)
+  third = index_after(second, corners)
+  (a, b, c, d) =
+    (corners[before], corners[second], corners[third], corners[index_after(third, corners)])
   kind = @rng.float()
   if kind < 0.3 {
     reach = @step(min(a.distance_to(b), b.distance_to(c)))
@@ -74,17 +76,19 @@ fn Annealer.random_move(edit self, corners: [Point], before: Int) -> Move {
 }
 
 fn Move.added_area(self, corners: [Point]) -> HalfPixels {
-  second = after(@before, corners)
-  third = after(second, corners)
-  (a, b, c, d) = (corners[@before], corners[second], corners[third], corners[after(third, corners)])
+  second = index_after(@before, corners)
+  third = index_after(second, corners)
+  (a, b, c, d) =
+    (corners[@before], corners[second], corners[third], corners[index_after(third, corners)])
   turn(a, @start, @end) + turn(a, @end, d) - turn(a, b, c) - turn(a, c, d)
 }
 
 // Makes the move if the outline is still allowed. `counts` has the pixels left of each edge.
 fn Move.try_on(self, edit corners: List<Point>, edit counts: List<Int>, tally: Tally) -> Bool {
-  second = after(@before, corners)
-  third = after(second, corners)
-  (a, b, c, d) = (corners[@before], corners[second], corners[third], corners[after(third, corners)])
+  second = index_after(@before, corners)
+  third = index_after(second, corners)
+  (a, b, c, d) =
+    (corners[@before], corners[second], corners[third], corners[index_after(third, corners)])
   if @start == b and @end == c { return false }
 
   middle = tally.count_left_of(@start, @end) else return false
@@ -93,9 +97,9 @@ fn Move.try_on(self, edit corners: List<Point>, edit counts: List<Int>, tally: T
   if first + middle + last != counts[@before] + counts[second] + counts[third] { return false }
 
   (corners[second], corners[third]) = (@start, @end)
-  if tallies.is_clear(corners, @before)
-      and tallies.is_clear(corners, second)
-      and (@end == c or tallies.is_clear(corners, third)) {
+  if is_simple_edge(corners, @before)
+      and is_simple_edge(corners, second)
+      and (@end == c or is_simple_edge(corners, third)) {
     (counts[@before], counts[second], counts[third]) = (first, middle, last)
     return true
   }
@@ -183,7 +187,7 @@ fn Choice.offer(edit self, first: Int, count: Size, new: [Point], tally: Tally) 
   changed.extend(new)
   for i in count..@corners.size - 1 { changed.push(corner_at(@corners, first + i)) }
   for edge in 0..=new.size {
-    if not tallies.is_clear(changed, edge) { return }
+    if not is_simple_edge(changed, edge) { return }
   }
 
   @best = changed

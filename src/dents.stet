@@ -9,7 +9,7 @@ import ./outlines { Outline }
 import ./silhouettes { Silhouette }
 import ./skins
 import ./tallies { Tally }
-import ./tours { most_corners }
+import ./tours { most_dented_corners }
 
 // A start's necks are thick, so the smallest start isn't always the one that ends up smallest.
 const rival_count = 4
@@ -23,7 +23,7 @@ pub fn candidates(mask: Mask, silhouette: Silhouette, convex: [Outline]) -> List
   effort = efforts.for_sprite(mask, wrapping.has_separate_pieces())
 
   var search = Search { annealer: Annealer(tally), effort }
-  if edge.size <= most_corners and tally.allows(edge) { search.record_exact(edge) }
+  if edge.size <= most_dented_corners and tally.allows(edge) { search.record_exact(edge) }
   for skin in wrapping.skins { search.tighten_best(starts_around(skin, bounds, tally)) }
   if effort.tries_routes {
     routed = skins.by_route(tally, hull)
@@ -74,7 +74,7 @@ fn smallest_allowed(found: [List<Point>], tally: Tally) -> List<List<Point>> {
 fn whittled(skin: [Point], tally: Tally) -> List<List<Point>> {
   var annealer = Annealer(tally), corners = copy skin, found = List<List<Point>>()
   while corners.size >= 4 {
-    if corners.size <= most_corners { found.push(corners) }
+    if corners.size <= most_dented_corners { found.push(corners) }
     corners = annealer.with_corner_less(corners) else break
   }
 
@@ -84,7 +84,7 @@ fn whittled(skin: [Point], tally: Tally) -> List<List<Point>> {
 type Search {
   annealer: Annealer,
   effort: Effort,
-  useful_corners: Size = most_corners,
+  useful_corners: Size = most_dented_corners,
   smallest_by_corners: Map<Int, Outline> = Map(),
 }
 
@@ -114,8 +114,8 @@ fn Search.vary(edit self, most: Size, rounds: Size) {
 
 // The outlines with more than a few corners get one pass down and one up.
 fn Search.vary_the_rest(edit self) {
-  for size in reverse few_corners + 2..most_corners + 1 { @remove_corner(size) }
-  for size in few_corners..most_corners { @add_corner(size) }
+  for size in reverse few_corners + 2..most_dented_corners + 1 { @remove_corner(size) }
+  for size in few_corners..most_dented_corners { @add_corner(size) }
 }
 
 fn Search.add_corner(edit self, size: Size) {

@@ -46,6 +46,26 @@ pub fn is_in_triangle(point: Point, a: Point, b: Point, c: Point) -> Bool {
 // Counts around the polygon, so the index may be negative or past the end.
 pub fn corner_at(corners: [Point], index: Int) -> Point { corners[index.floor_mod(corners.size)] }
 
+// The index of the next corner. Hot loops use this, since `corner_at` divides.
+pub fn index_after(index: Int, corners: [Point]) -> Int {
+  if index + 1 == corners.size { 0 } else { index + 1 }
+}
+
+// Whether the polygon turns at both ends of the edge that starts at `corners[edge]`, and no edge
+// but its two neighbors touches that one.
+pub fn is_simple_edge(corners: [Point], edge: Int) -> Bool {
+  end = index_after(edge, corners)
+  (a, b) = (corners[edge], corners[end])
+  var at = index_after(end, corners)
+  if turn(a, b, corners[at]) == 0 { return false }
+  while index_after(at, corners) != edge {
+    if not are_apart(a, b, corners[at], corners[index_after(at, corners)]) { return false }
+    at = index_after(at, corners)
+  }
+
+  turn(a, b, corners[at]) != 0
+}
+
 // The shoelace formula, which gives the area inside any polygon that doesn't cross itself.
 pub spec fn enclosed_area(corners: [Point]) -> Int {
   if corners.is_empty() { return 0 }

@@ -1,5 +1,5 @@
 // Tells which edges an outline may have, without a look at every visible pixel.
-import ./geometry { Point, turn }
+import ./geometry { Point, index_after, turn }
 
 // The corners go down the right side as far as `corners[bottom]`, and then up the left side.
 pub type Hull { corners: List<Point>, bottom: Size }
@@ -27,10 +27,10 @@ pub fn Hull.allows_edge(self, a: Point, b: Point) -> Bool {
 }
 
 // The corners of the hull that the tightest edges into a point and out of it would touch.
-pub data Tangents { before: Point, after: Point }
+pub data Contacts { before: Point, after: Point }
 
 // The point has to be outside the hull, or on it.
-pub fn Hull.tangents(self, point: Point) -> Tangents {
+pub fn Hull.contacts(self, point: Point) -> Contacts {
   var before: Point? = none, after: Point? = none
   var was_beyond = turn(@corners[@corners.size - 1], @corners[0], point) <= 0
   for i, corner in @corners {
@@ -41,9 +41,7 @@ pub fn Hull.tangents(self, point: Point) -> Tangents {
   }
 
   (some(first), some(last)) = (before, after) else panic("the point is inside the hull")
-  Tangents { before: first, after: last }
+  Contacts { before: first, after: last }
 }
 
-fn Hull.corner_after(self, index: Int) -> Point {
-  @corners[if index + 1 == @corners.size { 0 } else { index + 1 }]
-}
+fn Hull.corner_after(self, index: Int) -> Point { @corners[index_after(index, @corners)] }

@@ -15,7 +15,7 @@ test "an edge is allowed just if no corner of the hull is outside it" (
   }
 }
 
-test "a point that isn't inside has an allowed edge along each tangent" (
+test "a point that isn't inside has an allowed edge to each of its contacts" (
   pixels: Pixels,
   at: Pixel,
 ) {
@@ -23,7 +23,7 @@ test "a point that isn't inside has an allowed edge along each tangent" (
   hull = Hull(corners)
   point = Point { x: at.x, y: at.y }
   if corners.any(corner => hull.allows_edge(point, corner)) {
-    Tangents { before, after } = hull.tangents(point)
+    Contacts { before, after } = hull.contacts(point)
     expect corners.has(before) and hull.allows_edge(before, point)
     expect corners.has(after) and hull.allows_edge(point, after)
   }

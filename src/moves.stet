@@ -38,16 +38,21 @@ pub fn Mover.tightened(edit self, take corners: List<Point>) -> List<Point> {
 pub fn Mover.with_new_edge(edit self, corners: [Point], first: Int, count: Size) -> List<Point>? {
   require count < corners.size
 
-  kept = List.filled_by(corners.size - count, i => corner_at(corners, first + count + i))
-  (from, to) = (kept[kept.size - 1], kept[0])
+  @completed(List.filled_by(corners.size - count, i => corner_at(corners, first + count + i)))
+}
+
+// Makes a whole outline from a clockwise stretch of its corners, which may be just the ends of one
+// edge. Two new corners lead from the last one around to the first. It's none if none are found.
+pub fn Mover.completed(edit self, stretch: [Point]) -> List<Point>? {
+  (from, to) = (stretch[stretch.size - 1], stretch[0])
   edge = try @best_edges.get_or_insert_by((from, to), () => best_edge(@hull, @bounds, from, to))
-  geometry.convex_hull(kept + [edge.start, edge.end])
+  geometry.convex_hull(stretch + [edge.start, edge.end])
 }
 
 // The middle one of three edges that lead around the hull from one point to the other.
 fn best_edge(hull: Hull, bounds: Rectangle, from: Point, to: Point) -> Edge? {
-  starts = points_along(from, hull.tangents(from).after, :clockwise, bounds)
-  ends = points_along(to, hull.tangents(to).before, :counterclockwise, bounds)
+  starts = points_along(from, hull.contacts(from).after, :clockwise, bounds)
+  ends = points_along(to, hull.contacts(to).before, :counterclockwise, bounds)
 
   // The farther out the edge starts, the nearer it can end, so one pass over both lines will do.
   // Rounding blurs that, so it also tries the ends on either side of the next one.

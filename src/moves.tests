@@ -16,6 +16,11 @@ test "one edge in place of a corner cuts it off" {
     == points([(0, 0), (3, 0), (3, 1), (1, 3), (0, 3)])
 }
 
+test "one edge is completed to an outline of four corners" {
+  var mover = mover_for(drawn("## ##"))
+  expect mover.completed(points([(0, 0), (2, 0)])) == points([(0, 0), (2, 0), (2, 2), (0, 2)])
+}
+
 test "no edge can stand in for three corners of a full sprite" {
   crate = drawn("## ##")
   var mover = mover_for(crate)

@@ -22,14 +22,14 @@ pub fn routes(pieces: [List<Point>]) -> List<List<Neck>> {
   var found = List<List<Neck>>()
   for side in [1, -1] {
     if pieces.size == 2 {
-      for neck in tangents(pieces[0], side, pieces[1]) { found.push([neck]) }
+      for neck in between(pieces[0], side, pieces[1]) { found.push([neck]) }
       continue
     }
 
     // Any piece may be in the middle. The route passes it on one side.
     for middle in 0..3 {
-      for first in tangents(pieces[middle], side, pieces[(middle + 1) % 3]) {
-        for second in tangents(pieces[middle], -side, pieces[(middle + 2) % 3]) {
+      for first in between(pieces[middle], side, pieces[(middle + 1) % 3]) {
+        for second in between(pieces[middle], -side, pieces[(middle + 2) % 3]) {
           found.push([first, second])
         }
       }
@@ -39,8 +39,8 @@ pub fn routes(pieces: [List<Point>]) -> List<List<Neck>> {
   found
 }
 
-// The necks from one side of a piece to each side of the other.
-fn tangents(piece: [Point], side: Int, other: [Point]) -> List<Neck> {
+// The necks from one side of a piece to each side of the other, which lie along their tangents.
+fn between(piece: [Point], side: Int, other: [Point]) -> List<Neck> {
   [1, -1].map(other_side => {
     // A few swings bring it near enough, since any neck is safe.
     var neck = Neck { from: piece[0], to: other[0] }

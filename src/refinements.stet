@@ -6,8 +6,8 @@ import ./geometry { Point, Rectangle }
 import ./hulls { Hull }
 import ./moves { Mover }
 
-// It's what games can afford, and extending edges does well with many more.
-const most_corners = 8
+// Games can afford this many corners, and extending edges does well with many more.
+const most_refined_corners = 8
 
 // Moves can get stuck, and the smallest start isn't always the one that ends up smallest.
 const shortlist_size = 8
@@ -24,18 +24,18 @@ pub fn refined(starts: [List<Point>], hull: Hull, bounds: Rectangle) -> List<Lis
   borders.for_each_outline(hull, bounds, corners => on_border.offer(corners))
 
   var mover = Mover(hull, bounds), tight = Shortlist {}
-  for corners in starts.filter(start => start.size <= most_corners) + on_border.all() {
+  for corners in starts.filter(start => start.size <= most_refined_corners) + on_border.all() {
     tight.offer(mover.tightened(corners))
   }
 
-  for size in 3..most_corners { tight.vary(size, 1, edit mover) }
-  for size in reverse 4..most_corners + 1 { tight.vary(size, -1, edit mover) }
+  for size in 3..most_refined_corners { tight.vary(size, 1, edit mover) }
+  for size in reverse 4..most_refined_corners + 1 { tight.vary(size, -1, edit mover) }
 
   // A tip near the border leaves room for only a few edges across it, which moves seldom hit on.
   // These come last, so that they take no other outline's turn at being varied.
   var across_tips = Shortlist {}
   for ends in borders.shortest_crossings(hull, bounds, crossing_count) {
-    across_tips.offer(mover.with_new_edge(ends, 0, 0) else continue)
+    across_tips.offer(mover.completed(ends) else continue)
   }
 
   tight.all() + across_tips.all().map(corners => mover.tightened(corners))

@@ -1,6 +1,6 @@
 // Tells which outlines a sprite may have if they can turn inward, without a look at every pixel. An
 // outline holds the pixels if no edge cuts one, and those left of its edges add up to all of them.
-import ./geometry { Point, Rectangle, are_apart, turn }
+import ./geometry { Point, Rectangle, index_after, is_simple_edge }
 import ./masks { Mask }
 
 // Where an edge passes no pixel, it's followed this many rows at a time.
@@ -36,11 +36,11 @@ pub fn Tally.count_in(self, box: Rectangle) -> Int {
 pub fn Tally.allows(self, corners: [Point]) -> Bool {
   var held = 0
   for i, corner in corners {
-    held += @count_left_of(corner, corners[after(i, corners)]) else return false
+    held += @count_left_of(corner, corners[index_after(i, corners)]) else return false
   }
 
   for edge in 0..corners.size {
-    if not is_clear(corners, edge) { return false }
+    if not is_simple_edge(corners, edge) { return false }
   }
 
   held == @before(@width, @height)
@@ -80,24 +80,4 @@ fn Tally.count_by_strips(self, a: Point, b: Point, x_stride: Int, y_stride: Int)
   }
 
   if a.y < b.y { total } else { -total }
-}
-
-// Whether the outline turns at both ends of the edge from this corner, and only its neighbors touch
-// it.
-pub fn is_clear(corners: [Point], edge: Int) -> Bool {
-  end = after(edge, corners)
-  (a, b) = (corners[edge], corners[end])
-  var at = after(end, corners)
-  if turn(a, b, corners[at]) == 0 { return false }
-  while after(at, corners) != edge {
-    if not are_apart(a, b, corners[at], corners[after(at, corners)]) { return false }
-    at = after(at, corners)
-  }
-
-  turn(a, b, corners[at]) != 0
-}
-
-// This is quicker than `geometry.corner_at`, which divides.
-pub fn after(index: Int, corners: [Point]) -> Int {
-  if index + 1 == corners.size { 0 } else { index + 1 }
 }

@@ -4,7 +4,8 @@
 import ./geometry { Point, Rectangle, turn }
 import ./tangents { Tangent }
 
-pub const most_corners = 32
+// No outline with dents has more corners than this.
+pub const most_dented_corners = 32
 
 // A tour has to include the tangent that it starts from, so it tries this many.
 const starts = 8
@@ -13,7 +14,7 @@ const starts = 8
 data Link { from: Size, corner: Point, area: F64 }
 
 // The least area that it takes to reach a tangent with each number of corners.
-type Areas = [F64; most_corners + 1]
+type Areas = [F64; most_dented_corners + 1]
 
 // Returns a few outlines for each number of corners. Their corners are rounded to the grid, and far
 // parts don't look out for each other, so some may cut a pixel or touch themselves.
@@ -66,7 +67,7 @@ fn links_into(lines: [Tangent], skin: [Point], bounds: Rectangle) -> List<List<L
 // The smallest tour from this tangent around to it again, for each number of corners that has one.
 fn best_tours(links: [List<Link>], start: Size) -> List<List<Link>> {
   // A tangent that the lap hasn't come to yet can't be reached, so no tour goes around twice.
-  unreached: Areas = [F64.infinity(); most_corners + 1]
+  unreached: Areas = [F64.infinity(); most_dented_corners + 1]
   var areas = List.filled(links.size, unreached)
   areas[start][0] = 0.0
   for step in 1..links.size {
@@ -76,7 +77,7 @@ fn best_tours(links: [List<Link>], start: Size) -> List<List<Link>> {
 
   finished = reached(links[start], areas)
   var tours = List<List<Link>>()
-  for size in 4..=most_corners {
+  for size in 4..=most_dented_corners {
     if not finished[size].is_finite() { continue }
     var tour = List<Link>(), at = start, area = finished[size]
     for before in reverse 0..size {
@@ -93,10 +94,10 @@ fn best_tours(links: [List<Link>], start: Size) -> List<List<Link>> {
 }
 
 simd fn reached(links: [Link], areas: [Areas]) -> Areas {
-  var least: Areas = [F64.infinity(); most_corners + 1]
+  var least: Areas = [F64.infinity(); most_dented_corners + 1]
   for link in links {
     before = areas[link.from]
-    for size in 0..most_corners {
+    for size in 0..most_dented_corners {
       area = before[size] + link.area
       least[size + 1] = if area < least[size + 1] { area } else { least[size + 1] }
     }

@@ -96,7 +96,7 @@ fn apex(corners: [Point], first: Size, last: Size) -> Size {
 
   for middle in reverse first + 1..last {
     if turn(corners[first], corners[middle], corners[last]) > 0
-        and is_clear(corners[first..last + 1], middle - first) {
+        and is_unobstructed(corners[first..last + 1], middle - first) {
       return middle
     }
   }
@@ -105,7 +105,7 @@ fn apex(corners: [Point], first: Size, last: Size) -> Size {
 }
 
 // No other corner is in the triangle of the first, `middle` and the last, and no edge crosses it.
-fn is_clear(corners: [Point], middle: Size) -> Bool {
+fn is_unobstructed(corners: [Point], middle: Size) -> Bool {
   (a, b, c) = (corners[0], corners[middle], corners[corners.size - 1])
   for i in 1..corners.size {
     (from, to) = (corners[i - 1], corners[i])
