@@ -129,7 +129,7 @@ fn Search.remove_corner(edit self, size: Size) {
   @tighten(@annealer.with_corner_less(outline.corners) else return)
 }
 
-fn Search.tighten(edit self, take corners: List<Point>) {
+fn Search.tighten(edit self, corners: [Point]) {
   moves = if corners.size <= few_corners { @effort.moves_for_few } else { @effort.moves_for_more }
   @record(@annealer.tightened(corners, moves))
 }
