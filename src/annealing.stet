@@ -3,7 +3,7 @@
 // others would be as safe, but would give other outlines.
 import random
 import ./changes { Change, Draft }
-import ./geometry { Point, corner_at, index_after, turn }
+import ./geometry { Point, index_after, turn }
 import ./tallies { Tally }
 
 // The seed is fixed, so a sprite gets the same outlines on every run.
@@ -67,9 +67,7 @@ const roll_spread = 0.6
 
 // Moves the corner that follows `corners[before]`, and in a roll the next one too.
 fn Annealer.random_move(edit self, corners: [Point], before: Size) -> Change {
-  second = index_after(before, corners)
-  third = index_after(second, corners)
-  (a, b, c) = (corners[before], corners[second], corners[third])
+  (a, b, c, d) = four_from(before, corners)
   pick = @rng.float()
   if pick < MoveKind.nudge.below {
     reach = @step(min(a.distance_to(b), b.distance_to(c)))
@@ -83,7 +81,6 @@ fn Annealer.random_move(edit self, corners: [Point], before: Size) -> Change {
     return Change(corners, before, 1, [@slid(from, b, reach / from.distance_to(b))])
   }
 
-  d = corners[index_after(third, corners)]
   start = @slid(a, b, @step(b.distance_to(c)) / a.distance_to(b))
   balance = F64(turn(b, start, c)) / F64(turn(b, d, c))
   Change(corners, before, 2, [start, @slid(d, c, balance * (1.0 + roll_spread * @signed()))])
@@ -96,9 +93,8 @@ const dent_reach = 3.0
 // The smallest outline that it finds by cutting off one corner, or by denting one edge.
 pub fn Annealer.with_corner_more(edit self, corners: [Point]) -> List<Point>? {
   var choice = Choice { draft: Draft(@tally, corners) }
-  for at in @places(corners) {
-    before = (at - 1).floor_mod(corners.size)
-    (a, b, c) = (corners[before], corners[at], corner_at(corners, at + 1))
+  for before in @places(corners) {
+    (a, b, c, _) = four_from(before, corners)
     if @rng.chance(0.5) {
       start = @slid(a, b, -@rng.float() * @rng.float())
       choice.offer(Change(corners, before, 1, [start, @slid(c, b, -@rng.float() * @rng.float())]))
@@ -117,11 +113,11 @@ pub fn Annealer.with_corner_more(edit self, corners: [Point]) -> List<Point>? {
 // The same, by dropping one corner, or by extending two edges over the one between them.
 pub fn Annealer.with_corner_less(edit self, corners: [Point]) -> List<Point>? {
   var choice = Choice { draft: Draft(@tally, corners) }
-  for at in @places(corners) {
-    before = (at - 1).floor_mod(corners.size)
-    (a, b) = (corners[before], corners[at])
-    (c, d) = (corner_at(corners, at + 1), corner_at(corners, at + 2))
-    choice.offer(Change(corners, before, 1, []))
+  for attempt, before in @places(corners) {
+    (a, b, c, d) = four_from(before, corners)
+
+    // The places come around again, and dropping a corner has the same result each time.
+    if attempt < corners.size { choice.offer(Change(corners, before, 1, [])) }
 
     approach = turn(c, d, a) - turn(c, d, b)
     if approach == 0 { continue }
@@ -136,11 +132,17 @@ pub fn Annealer.with_corner_less(edit self, corners: [Point]) -> List<Point>? {
 // How many places it tries for a corner that's added, or that replaces two.
 const tries = 200
 
-// The indexes of corners to try. A quarter are left out, so that the same change doesn't always
+// The indexes to try a change after. A quarter are left out, so that the same change doesn't always
 // win.
 fn Annealer.places(edit self, corners: [Point]) -> List<Int> {
-  first = @rng.below(corners.size)
+  first = @rng.below(corners.size) + corners.size - 1
   List.filled_by(tries, i => (first + i % (corners.size * 3 / 4)) % corners.size)
+}
+
+inline fn four_from(first: Size, corners: [Point]) -> (Point, Point, Point, Point) {
+  second = index_after(first, corners)
+  third = index_after(second, corners)
+  (corners[first], corners[second], corners[third], corners[index_after(third, corners)])
 }
 
 // Keeps the smallest outline among the allowed changes that it's offered.

@@ -53,7 +53,7 @@ pub fn index_after(index: Int, corners: [Point]) -> Int {
 
 // Whether the polygon turns at both ends of the edge that starts at `corners[edge]`, and no edge
 // but its two neighbors touches that one.
-pub fn is_simple_edge(corners: [Point], edge: Int) -> Bool {
+pub inline fn is_simple_edge(corners: [Point], edge: Int) -> Bool {
   end = index_after(edge, corners)
   (a, b) = (corners[edge], corners[end])
   var at = index_after(end, corners)

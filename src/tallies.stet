@@ -48,7 +48,7 @@ pub fn Tally.allows(self, corners: [Point]) -> Bool {
 
 // How many pixels are visible left of the edge, which count as negative if it runs upward. It's
 // none if the edge cuts one.
-pub fn Tally.count_left_of(self, a: Point, b: Point) -> Int? {
+pub inline fn Tally.count_left_of(self, a: Point, b: Point) -> Int? {
   if (b.y - a.y).abs() <= (b.x - a.x).abs() { return @count_by_strips(a, b, 1, @width + 1) }
 
   // A steep edge crosses fewer columns than rows, and what's above it tells what's left of it.
