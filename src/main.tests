@@ -77,11 +77,12 @@ table Mistake  | right: Str                  | wrong: Str                    | m
   negative     | "3"                         | "-3"                          | `sprites.json: "sprites[0].appearances": must be at least 0, and not too large`
 }
 
-test "a mistake in the list is explained" with scenarios {
+test "a mistake in the list is explained, whatever the options are" with scenarios {
   mistake = each(Mistake.all)
+  option = each("", "--dents", "--padding 1")
   with_tool(() => {
     write_file("art/sprites.json", sample.replace(mistake.right, mistake.wrong))
-    expect run_command("art -b 9 -c 1") == refusal(2, mistake.message)
+    expect run_command("art -b 9 -c 1 {option}") == refusal(2, mistake.message)
   })
 }
 
@@ -147,21 +148,18 @@ test "a blank sprite keeps its plain rectangle" with scenarios {
   })
 }
 
-fn run_with_sprites(names: [Str], appearances: Int) -> CommandResult {
-  entries = names.map(
-    name => "\{\"name\": \"{name}\", \"appearances\": {appearances}, \"frames\": [\"a.txt\"]}"
-  )
-  write_file("art/sprites.json", `{"sprites": [` + entries.join(",") + "]}")
+fn run_with_names(names: [Str], appearances: Int) -> CommandResult {
+  write_sprites(names.map(name => Listing { name, appearances, frames: [dot(4, 0, 0)] }))
   run_command("art -b 99 -c 1")
 }
 
 test "the list is checked as a whole" with scenarios {
   with_tool(() => {
-    expect run_with_sprites(["a", "b", "a"], 1)
+    expect run_with_names(["a", "b", "a"], 1)
       == refusal(2, `sprites.json: two sprites are named "a"`)
-    expect run_with_sprites(["a", "b"], 1 << 55)
+    expect run_with_names(["a", "b"], 1 << 55)
       == refusal(2, "sprites.json: too many appearances to count their pixels")
-    expect run_with_sprites([], 1).stdout.contains("Corners used: 0 of 99")
+    expect run_with_names([], 1).stdout.contains("Corners used: 0 of 99")
   })
 }
 
@@ -172,21 +170,14 @@ type Frames = List<Pixels> where 1 <= it.size <= 4
 // A pixel that's past the edge wraps around.
 data Artwork { width: Side, height: Side, frames: Frames, appearances: Few }
 
-// Returns the sprite's entry for the list.
-fn write_frames(name: Str, artwork: Artwork) -> Text {
-  var files = List<Text>()
-  for i, pixels in artwork.frames {
-    var rows = List.filled(artwork.height, List.filled(artwork.width, u8('.')))
-    for pixel in pixels {
-      rows[pixel.y % artwork.height][pixel.x % artwork.width] = '#'
-    }
+fn Artwork.listed_as(self, name: Str) -> Listing {
+  frames = @frames.map(pixels => {
+    drawing_of(mask_where(@width, @height, (x, y) => {
+      pixels.any(pixel => pixel.x % @width == x and pixel.y % @height == y)
+    }))
+  })
 
-    write_file("art/{name}-{i}.txt", rows.join("\n"))
-    files.push("\"{name}-{i}.txt\"")
-  }
-
-  frames = files.join(",")
-  "\{\"name\": \"{name}\", \"appearances\": {artwork.appearances}, \"frames\": [{frames}]}"
+  Listing { name, appearances: @appearances, frames }
 }
 
 // Reads the words such as 3,4 in a row of the table.
@@ -204,10 +195,7 @@ test "the corners in each row of the table keep the spec's rules for that row's 
 ) with scenarios {
   with_tool(() => {
     names = ["wolf", "ant", "moth"]
-    var entries = List<Text>()
-    for i, artwork in artworks { entries.push(write_frames(names[i], artwork)) }
-    write_file("art/sprites.json", `{"sprites": [` + entries.join(",") + "]}")
-
+    write_sprites(List.filled_by(names.size, i => artworks[i].listed_as(names[i])))
     ended = run_command("art -b {12 + spare} -c {corner_cost}")
     expect ended.exit_code == 0
 
@@ -234,16 +222,28 @@ test "the corners in each row of the table keep the spec's rules for that row's 
   })
 }
 
-// Runs the tool on sprites that are given as their appearances and the drawings of their frames.
-fn run_on(sprites: [(Int, List<Text>)], options: Str) -> CommandResult {
+// A sprite for the list, with the contents of each of its mask files.
+data Listing { name: Text, appearances: Int, frames: List<Text> }
+
+// Replaces the sample's list. It's spelled out here, so that it shares no mistake with the reader.
+fn write_sprites(sprites: [Listing]) {
   var entries = List<Text>()
-  for i, (appearances, frames) in sprites {
+  for i, sprite in sprites {
+    Listing { name, appearances, frames } = sprite
     for n, frame in frames { write_file("art/{i}-{n}.txt", frame) }
     files = List.filled_by(frames.size, n => "\"{i}-{n}.txt\"").join(",")
-    entries.push("\{\"name\": \"{i}\", \"appearances\": {appearances}, \"frames\": [{files}]}")
+    entries.push("\{\"name\": \"{name}\", \"appearances\": {appearances}, \"frames\": [{files}]}")
   }
 
   write_file("art/sprites.json", `{"sprites": [` + entries.join(",") + "]}")
+}
+
+// Takes each sprite's appearances and frames, and names the sprites 0, 1 and so on.
+fn run_on(sprites: [(Int, List<Text>)], options: Str) -> CommandResult {
+  write_sprites(List.filled_by(sprites.size, i => {
+    Listing { name: "{i}", appearances: sprites[i].0, frames: sprites[i].1 }
+  }))
+
   run_command("art {options}")
 }
 
@@ -303,17 +303,9 @@ test "three corners are enough for a heap or a lone pixel, but not for a crate" 
 
 // A diagonal blade, which reaches `spread` pixels to each side of its middle.
 fn sword(size: Size, margin: Size, spread: Size) -> Text {
-  List
-    .filled_by(
-      size,
-      y => List
-        .filled_by(size, x => {
-          is_visible = min(x, y) >= margin and max(x, y) < size - margin and (x - y).abs() <= spread
-          if is_visible { "#" } else { "." }
-        })
-        .join(""),
-    )
-    .join("\n")
+  drawing_of(mask_where(size, size, (x, y) => {
+    min(x, y) >= margin and max(x, y) < size - margin and (x - y).abs() <= spread
+  }))
 }
 
 const wand = """
@@ -393,14 +385,14 @@ const baton = """
   """
 
 table Stick | best: Str {
-  club      | "63,68 128,120 124,128 58,81"
+  pole      | "63,68 128,120 124,128 58,81"
   baton     | "17,22 28,22 48,42 45,48"
   peg       | "21,14 26,21 4,32 0,28"
 }
 
 fn Stick.mask(self) -> Mask {
   match self {
-    :club => stick_between(128, (122, 121), (64, 76), 4.0)
+    :pole => stick_between(128, (122, 121), (64, 76), 4.0)
     :baton => mask_where(48, 48, (x, y) => baton.lines().get(y - 22)?.get(x - 22) == '#')
     :peg => stick_between(32, (4, 28), (20, 18), 2.3)
   }
@@ -446,15 +438,9 @@ test "with dents, a rectangle gets a fan, and a ring's middle stays inside" with
   })
 }
 
-test "with dents, a frame of another size is still refused" with scenarios {
-  with_tool(() => {
-    write_file("art/sprites.json", sample.replace("b.pgm", "small.txt"))
-    expect run_command("art -b 9 -c 1 --dents") == refusal(2, Mistake.other_size.message)
-  })
-}
-
+// An L along the left and the bottom, two pixels thick.
 fn pipe(width: Size, height: Size) -> Text {
-  "##{".".repeat(width - 2)}\n".repeat(height - 2) + "{"#".repeat(width)}\n".repeat(2)
+  drawing_of(mask_where(width, height, (x, y) => x < 2 or y >= height - 2))
 }
 
 test "an inward corner counts and costs like any other" with scenarios {
@@ -545,8 +531,7 @@ test "pieces that meet at a point get a neck that doesn't" with scenarios {
 
 // A square drawing with one visible pixel.
 fn dot(size: Size, x: Size, y: Size) -> Text {
-  blank = "{".".repeat(size)}\n"
-  blank.repeat(y) + "{".".repeat(x)}#{".".repeat(size - x - 1)}\n" + blank.repeat(size - y - 1)
+  drawing_of(mask_where(size, size, (column, row) => column == x and row == y))
 }
 
 test "a padded pixel is wrapped as a square" with scenarios {
@@ -671,13 +656,6 @@ test "a margin never takes an outline out of its rectangle" with scenarios {
   })
 }
 
-test "with padding, a frame of another size is still refused" with scenarios {
-  with_tool(() => {
-    write_file("art/sprites.json", sample.replace("b.pgm", "small.txt"))
-    expect run_command("art -b 9 -c 1 --padding 1") == refusal(2, Mistake.other_size.message)
-  })
-}
-
 // Draws a square around each pixel, as far as the sprite has room.
 fn thickened(artwork: Artwork, margin: Int) -> Artwork {
   Artwork { width, height, .. } = artwork
@@ -706,9 +684,9 @@ test "padding gives the same report as thickening every mask by hand" (
 ) with scenarios {
   command = "art -b {3 + spare} -c {corner_cost} --json {if allows_dents { "--dents" } else { "" }}"
   with_tool(() => {
-    write_file("art/sprites.json", `{"sprites": [` + write_frames("wolf", artwork) + "]}")
+    write_sprites([artwork.listed_as("wolf")])
     padded = run_command("{command} --padding {padding}")
-    _ = write_frames("wolf", thickened(artwork, padding))
+    write_sprites([thickened(artwork, padding).listed_as("wolf")])
     expect padded == run_command(command)
     expect padded.exit_code == 0 or spare == 0
   })
