@@ -1,13 +1,15 @@
-// These tests run the real main on a simulated machine.
+// Runs the real main on a simulated machine. This has the tests of its report, and the helpers that
+// they share with those in runs/, where each other subject has a file.
 import server/scenarios { CommandResult, run_command, write_file }
 import ./geometry { Point }
 import ./helpers { Pixel, Pixels, drawing_of, in_position, mask_where, small_size, stick_between }
 import ./polygons { crosses_itself, holds_pixel, shoelace }
 
-const sample =
+pub const sample =
   `{"sprites": [{"name": "flag", "appearances": 3, "frames": ["a.txt", "b.pgm", "c.pgm"]}]}`
 
-fn with_tool(scene: fn()) {
+// The folder art starts with the sample, whose three frames are in the three formats.
+pub fn with_tool(scene: fn()) {
   scenarios.run(
     main,
     autostart: false,
@@ -23,8 +25,70 @@ fn with_tool(scene: fn()) {
   )
 }
 
-fn refusal(exit_code: u8, message: Str) -> CommandResult {
+// A sprite for the list, with the contents of each of its mask files.
+pub data Listing { name: Text, appearances: Int, frames: List<Text> }
+
+// Replaces the sample's list. It's spelled out here, so that it shares no mistake with the reader.
+pub fn write_sprites(sprites: [Listing]) {
+  var entries = List<Text>()
+  for i, sprite in sprites {
+    Listing { name, appearances, frames } = sprite
+    for n, frame in frames { write_file("art/{i}-{n}.txt", frame) }
+    files = List.filled_by(frames.size, n => "\"{i}-{n}.txt\"").join(",")
+    entries.push("\{\"name\": \"{name}\", \"appearances\": {appearances}, \"frames\": [{files}]}")
+  }
+
+  write_file("art/sprites.json", `{"sprites": [` + entries.join(",") + "]}")
+}
+
+// Takes each sprite's appearances and frames, and names the sprites 0, 1 and so on.
+pub fn run_on(sprites: [(Int, List<Text>)], options: Str) -> CommandResult {
+  write_sprites(List.filled_by(sprites.size, i => {
+    Listing { name: "{i}", appearances: sprites[i].0, frames: sprites[i].1 }
+  }))
+
+  run_command("art {options}")
+}
+
+pub fn refusal(exit_code: u8, message: Str) -> CommandResult {
   CommandResult { exit_code, stderr: "sprite-outlines: {message}\n" }
+}
+
+// Reads the words such as 3,4 in a row of the table.
+fn printed_corners(row: Str) -> List<Point> {
+  row.words().filter_map(word => {
+    (x, y) = word.cut(',')
+    Point { x: try x.to_int(), y: try (try y).to_int() }
+  })
+}
+
+pub fn expect_outlines(ended: CommandResult, expected: [Str]) {
+  expect ended.exit_code == 0
+  for i, corners in expected {
+    expect printed_corners(ended.stdout.lines()[i + 1]) == printed_corners(corners)
+  }
+}
+
+// A square drawing with one visible pixel.
+pub fn dot(size: Size, x: Size, y: Size) -> Text {
+  drawing_of(mask_where(size, size, (column, row) => column == x and row == y))
+}
+
+type Side = Int where 1 <= it <= small_size
+type Few = Int where 0 <= it <= 8
+type Frames = List<Pixels> where 1 <= it.size <= 4
+
+// A pixel that's past the edge wraps around.
+data Artwork { width: Side, height: Side, frames: Frames, appearances: Few }
+
+fn Artwork.listed_as(self, name: Str) -> Listing {
+  frames = @frames.map(pixels => {
+    drawing_of(mask_where(@width, @height, (x, y) => {
+      pixels.any(pixel => pixel.x % @width == x and pixel.y % @height == y)
+    }))
+  })
+
+  Listing { name, appearances: @appearances, frames }
 }
 
 test "one outline wraps the pixels of all three frames" with scenarios {
@@ -51,140 +115,10 @@ test "a tight budget or a costly corner leaves the plain rectangle" with scenari
   })
 }
 
-test "a budget that's too small is refused" with scenarios {
-  with_tool(() => {
-    expect run_command("art -b 3 -c 1")
-      == refusal(1, "the budget is too small: the simplest outlines found need 4 corners")
-  })
-}
-
-test "both numbers are needed, and neither may be negative" with scenarios {
-  options = each("-b 9", "-c 1", "-b -1 -c 1", "-b 9 -c -1")
-  with_tool(() => { expect run_command("art {options}").exit_code == 2 })
-}
-
-table Mistake  | right: Str                  | wrong: Str                    | message: Str {
-  missing_mask | "b.pgm"                     | "x.pgm"                       | "art/x.pgm: no such file or folder"
-  outside      | "b.pgm"                     | "../secret.txt"               | "../secret.txt: a mask's path can't have a .. part"
-  no_file_name | "b.pgm"                     | ""                            | ": a mask needs a valid file name"
-  other_size   | "b.pgm"                     | "small.txt"                   | "small.txt: it's 2x1, but its sprite's first frame is 4x4"
-  not_a_mask   | "b.pgm"                     | "sprites.json"                | "sprites.json: line 1: expected a PGM image, or rows of # and ."
-  absolute     | "b.pgm"                     | "/secret.txt"                 | "/secret.txt: a mask has to be inside the folder"
-  misspelled   | `"name"`                    | `"frame": "x", "name"`        | `sprites.json: "sprites[0]": line 1: frame isn't allowed here. Did you mean frames?`
-  two_lists    | `"name"`                    | `"frames": ["a.txt"], "name"` | `sprites.json: "sprites[0].frames": appears twice`
-  blank_name   | "flag"                      | " "                           | `sprites.json: "sprites[0].name": can't be blank`
-  no_frames    | `"a.txt", "b.pgm", "c.pgm"` | ""                            | `sprites.json: "sprites[0].frames": needs at least one mask`
-  negative     | "3"                         | "-3"                          | `sprites.json: "sprites[0].appearances": must be at least 0, and not too large`
-}
-
-test "a mistake in the list is explained, whatever the options are" with scenarios {
-  mistake = each(Mistake.all)
-  option = each("", "--dents", "--padding 1")
-  with_tool(() => {
-    write_file("art/sprites.json", sample.replace(mistake.right, mistake.wrong))
-    expect run_command("art -b 9 -c 1 {option}") == refusal(2, mistake.message)
-  })
-}
-
-test "a frame is found even if its path has a . or a doubled slash" with scenarios {
-  spelling = each("./b.pgm", ".//b.pgm", "walk/./1.txt", "walk//1.txt")
-  with_tool(() => {
-    expected = run_command("art -b 9 -c 1")
-    write_file("art/walk/1.txt", "...#\n....\n....\n....\n")
-    write_file("art/sprites.json", sample.replace("b.pgm", spelling))
-    expect run_command("art -b 9 -c 1") == expected
-  })
-}
-
-// In a Path, U+10FE80 stands for the lone byte 0x80.
-test "a frame is read from the file with exactly its name" with scenarios {
-  with_tool(() => {
-    expected = run_command("art -b 9 -c 1")
-    name = "\u{10fe80}.txt"
-    write_file("art/{system.decode_file_name(name)}", "...#\n....\n....\n....\n")
-    write_file("art/{name}", "....\n....\n....\n....\n")
-    write_file("art/sprites.json", sample.replace("b.pgm", name))
-    expect run_command("art -b 9 -c 1") == expected
-  })
-}
-
-table Damage | mask: Str               | message: Str {
-  empty      | ""                      | "the mask has no pixels"
-  uneven     | "##\n#"                 | "line 2 isn't as long as line 1"
-  bad_header | "P2 4"                  | "the PGM header needs a width, a height and a maximum from 1 to 65535"
-  bad_sample | "P2 1 1 1 2"            | "a pixel isn't a number from 0 to the header's maximum"
-  cut_short  | "P2 4 4 1 0"            | "the image has fewer pixels than its header says"
-  two_frames | "P2 1 1 1 0 P2 1 1 1 1" | "there's more after the last pixel, and a file holds just one frame"
-}
-
-test "a damaged frame is never skipped, wherever it comes in the animation" with scenarios {
-  damage = each(Damage.all)
-  file = each("a.txt", "b.pgm", "c.pgm")
-  with_tool(() => {
-    write_file("art/{file}", damage.mask)
-    expect run_command("art -b 9 -c 1") == refusal(2, "{file}: {damage.message}")
-  })
-}
-
-test "a drawing that starts with an empty line is told so" with scenarios {
-  with_tool(() => {
-    write_file("art/a.txt", "\n##\n##\n")
-    expect run_command("art -b 4 -c 0") == refusal(2, "a.txt: line 1 is empty")
-  })
-}
-
-test "a comment may follow P2 at once, but a number may not" with scenarios {
-  with_tool(() => {
-    expect_outlines(run_on([(1, ["P2# alpha\n2 1 255\n0 7\n"])], "-b 4 -c 0"), ["1,0 2,0 2,1 1,1"])
-    ended = run_on([(1, ["P21 1 1 1\n"])], "-b 4 -c 0")
-    expect ended.exit_code == 2 and ended.stdout == "" and ended.stderr.contains("the PGM header")
-  })
-}
-
 test "a blank sprite keeps its plain rectangle" with scenarios {
   with_tool(() => {
     for file in ["a.txt", "b.pgm", "c.pgm"] { write_file("art/{file}", "...\n...") }
     expect run_command("art -b 9 -c 0").stdout.contains("  0,0 3,0 3,2 0,2 (plain rectangle)\n")
-  })
-}
-
-fn run_with_names(names: [Str], appearances: Int) -> CommandResult {
-  write_sprites(names.map(name => Listing { name, appearances, frames: [dot(4, 0, 0)] }))
-  run_command("art -b 99 -c 1")
-}
-
-test "the list is checked as a whole" with scenarios {
-  with_tool(() => {
-    expect run_with_names(["a", "b", "a"], 1)
-      == refusal(2, `sprites.json: two sprites are named "a"`)
-    expect run_with_names(["a", "b"], 1 << 55)
-      == refusal(2, "sprites.json: too many appearances to count their pixels")
-    expect run_with_names([], 1).stdout.contains("Corners used: 0 of 99")
-  })
-}
-
-type Side = Int where 1 <= it <= small_size
-type Few = Int where 0 <= it <= 8
-type Frames = List<Pixels> where 1 <= it.size <= 4
-
-// A pixel that's past the edge wraps around.
-data Artwork { width: Side, height: Side, frames: Frames, appearances: Few }
-
-fn Artwork.listed_as(self, name: Str) -> Listing {
-  frames = @frames.map(pixels => {
-    drawing_of(mask_where(@width, @height, (x, y) => {
-      pixels.any(pixel => pixel.x % @width == x and pixel.y % @height == y)
-    }))
-  })
-
-  Listing { name, appearances: @appearances, frames }
-}
-
-// Reads the words such as 3,4 in a row of the table.
-fn printed_corners(row: Str) -> List<Point> {
-  row.words().filter_map(word => {
-    (x, y) = word.cut(',')
-    Point { x: try x.to_int(), y: try (try y).to_int() }
   })
 }
 
@@ -220,38 +154,6 @@ test "the corners in each row of the table keep the spec's rules for that row's 
 
     expect used <= 12 + spare and ended.stdout.contains("Corners used: {used} of {12 + spare}\n")
   })
-}
-
-// A sprite for the list, with the contents of each of its mask files.
-data Listing { name: Text, appearances: Int, frames: List<Text> }
-
-// Replaces the sample's list. It's spelled out here, so that it shares no mistake with the reader.
-fn write_sprites(sprites: [Listing]) {
-  var entries = List<Text>()
-  for i, sprite in sprites {
-    Listing { name, appearances, frames } = sprite
-    for n, frame in frames { write_file("art/{i}-{n}.txt", frame) }
-    files = List.filled_by(frames.size, n => "\"{i}-{n}.txt\"").join(",")
-    entries.push("\{\"name\": \"{name}\", \"appearances\": {appearances}, \"frames\": [{files}]}")
-  }
-
-  write_file("art/sprites.json", `{"sprites": [` + entries.join(",") + "]}")
-}
-
-// Takes each sprite's appearances and frames, and names the sprites 0, 1 and so on.
-fn run_on(sprites: [(Int, List<Text>)], options: Str) -> CommandResult {
-  write_sprites(List.filled_by(sprites.size, i => {
-    Listing { name: "{i}", appearances: sprites[i].0, frames: sprites[i].1 }
-  }))
-
-  run_command("art {options}")
-}
-
-fn expect_outlines(ended: CommandResult, expected: [Str]) {
-  expect ended.exit_code == 0
-  for i, corners in expected {
-    expect printed_corners(ended.stdout.lines()[i + 1]) == printed_corners(corners)
-  }
 }
 
 const coin = """
@@ -529,11 +431,6 @@ test "pieces that meet at a point get a neck that doesn't" with scenarios {
   })
 }
 
-// A square drawing with one visible pixel.
-fn dot(size: Size, x: Size, y: Size) -> Text {
-  drawing_of(mask_where(size, size, (column, row) => column == x and row == y))
-}
-
 test "a padded pixel is wrapped as a square" with scenarios {
   with_tool(() => {
     stdout = """
@@ -557,15 +454,6 @@ test "a padding of 0 is the same as none" with scenarios {
       + `"total":{"budget":4,"corners":4,"plain_area":81.0,"saved":80.0,"net_saved":80.0}}`
       + "\n"
     expect run_on([(1, [dot(9, 4, 4)])], "-b 4 -c 0 --json {option}") == CommandResult { stdout }
-  })
-}
-
-test "a negative, fractional or missing padding is refused" with scenarios {
-  value = each("-1", "1.5", "wide", "", "--dents")
-  with_tool(() => {
-    ended = run_command("art -b 9 -c 1 --padding {value}")
-    expect ended.exit_code == 2 and ended.stdout == ""
-    expect ended.stderr.lines()[0].contains("--padding")
   })
 }
 
