@@ -69,6 +69,8 @@ pub fn expect_outlines(ended: CommandResult, expected: [Str]) {
   }
 }
 
+pub const ramp = "####\n###.\n##..\n#...\n"
+
 // A square drawing with one visible pixel.
 pub fn dot(size: Size, x: Size, y: Size) -> Text {
   drawing_of(mask_where(size, size, (column, row) => column == x and row == y))
@@ -112,6 +114,49 @@ test "a tight budget or a costly corner leaves the plain rectangle" with scenari
     stdout = `{"sprites":[{"name":"flag","width":4,"height":4,"appearances":3,`
       + `"is_plain_rectangle":true,"area":16.0,"saved":0.0,"outline":[[0,0],[4,0],[4,4],[0,4]]}],`
     expect run_command("art --json {options}").stdout.starts_with(stdout)
+  })
+}
+
+test "a corner that two sprites tie for goes to the one that's listed later" with scenarios {
+  with_tool(() => {
+    write_sprites(["first", "later"].map(name => Listing { name, appearances: 2, frames: [ramp] }))
+    stdout = """
+      sprite  size  appearances  corners  saved         outline
+      first    4x4            2        4    0.0   0.0%  0,0 4,0 4,4 0,4 (plain rectangle)
+      later    4x4            2        5    4.5  28.1%  0,0 4,0 4,1 1,4 0,4
+
+      Corners used: 9 of 9
+      Pixels saved over all appearances: 9.0 of 64.0 (14.1%)
+      After paying for extra corners: 7.0 (10.9%)
+
+      """
+    expect run_command("art --budget 9 --corner-cost 1") == CommandResult { stdout }
+  })
+}
+
+test "a triangle frees a corner for another sprite, and earns no refund" with scenarios {
+  with_tool(() => {
+    write_sprites([
+      Listing { name: "chip", appearances: 1, frames: ["##.\n#..\n...\n"] },
+      Listing { name: "ramp", appearances: 10, frames: [ramp] },
+    ])
+
+    stdout = `{"sprites":[{"name":"chip","width":3,"height":3,"appearances":1,`
+      + `"is_plain_rectangle":false,"area":4.5,"saved":4.5,"outline":[[0,0],[3,0],[0,3]]},`
+      + `{"name":"ramp","width":4,"height":4,"appearances":10,"is_plain_rectangle":false,`
+      + `"area":11.5,"saved":4.5,"outline":[[0,0],[4,0],[4,1],[1,4],[0,4]]}],`
+      + `"total":{"budget":8,"corners":8,"plain_area":169.0,"saved":49.5,"net_saved":39.5}}`
+      + "\n"
+    expect run_command("art --budget 8 --corner-cost 1 --json") == CommandResult { stdout }
+  })
+}
+
+test "an empty list needs no corners" with scenarios {
+  with_tool(() => {
+    stdout = `{"sprites":[],`
+      + `"total":{"budget":0,"corners":0,"plain_area":0.0,"saved":0.0,"net_saved":0.0}}`
+      + "\n"
+    expect run_on([], "--budget 0 --corner-cost 0 --json") == CommandResult { stdout }
   })
 }
 

@@ -70,6 +70,21 @@ test "a dented outline holds every frame of a turning blade" with scenarios {
   })
 }
 
+test "a drawing with CR LF and an image of 16 bits merge into one dented outline" with scenarios {
+  upright = "##......\r\n".repeat(7)
+  level =
+    "P2\n8 7\n65535\n" + "0 0 0 0 0 0 0 0\n".repeat(5) + "1 1 1 1 1 1 1 1\n65535 256 1 1 1 1 1 1\n"
+  with_tool(() => {
+    stdout = `{"sprites":[{"name":"0","width":8,"height":7,"appearances":2,`
+      + `"is_plain_rectangle":false,"area":26.0,"saved":30.0,`
+      + `"outline":[[0,0],[2,0],[2,5],[8,5],[8,7],[0,7]],`
+      + `"triangles":[[0,1,2],[0,2,5],[2,3,4],[2,4,5]]}],`
+      + `"total":{"budget":6,"corners":6,"plain_area":112.0,"saved":60.0,"net_saved":44.0}}`
+      + "\n"
+    expect run_on([(2, [upright, level])], "-b 6 -c 4 --dents --json") == CommandResult { stdout }
+  })
+}
+
 test "the corner for a dent goes to the sprite that gains the most from it" with scenarios {
   with_tool(() => {
     ended = run_on([(10, [pipe(7, 6)]), (1, [pipe(8, 7)])], "-b 11 -c 0 --dents")

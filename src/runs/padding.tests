@@ -126,6 +126,16 @@ test "a blank sprite has no margin, and keeps its rectangle" with scenarios {
   })
 }
 
+test "a margin that the border cuts short is whole on its other sides" with scenarios {
+  with_tool(() => {
+    stdout = `{"sprites":[{"name":"0","width":9,"height":9,"appearances":1,`
+      + `"is_plain_rectangle":false,"area":15.0,"saved":66.0,"outline":[[0,2],[3,2],[3,7],[0,7]]}],`
+      + `"total":{"budget":4,"corners":4,"plain_area":81.0,"saved":66.0,"net_saved":66.0}}`
+      + "\n"
+    expect run_on([(1, [dot(9, 0, 4)])], "-b 4 -c 0 --padding 2 --json") == CommandResult { stdout }
+  })
+}
+
 test "a margin never takes an outline out of its rectangle" with scenarios {
   options = each("-b 8 -c 0", "-b 8 -c 0 --dents")
   with_tool(() => {

@@ -1,6 +1,6 @@
 // The command refuses bad options, lists and masks, and says what's wrong.
 import server/scenarios { CommandResult, run_command, write_file }
-import ../main { Listing, dot, refusal, sample, with_tool, write_sprites }
+import ../main { Listing, dot, ramp, refusal, run_on, sample, with_tool, write_sprites }
 
 table Mistake  | right: Str                  | wrong: Str                    | message: Str {
   missing_mask | "b.pgm"                     | "x.pgm"                       | "art/x.pgm: no such file or folder"
@@ -67,6 +67,27 @@ test "the list is checked as a whole" with scenarios {
     expect run_with_names(["a", "b"], 1 << 55)
       == refusal(2, "sprites.json: too many appearances to count their pixels")
     expect run_with_names([], 1).stdout.contains("Corners used: 0 of 99")
+  })
+}
+
+test "two sprites can't share a name, even if they differ otherwise" with scenarios {
+  with_tool(() => {
+    write_sprites([1, 2].map(appearances => Listing { name: "ramp", appearances, frames: [ramp] }))
+    expect run_command("art -b 8 -c 0") == refusal(2, `sprites.json: two sprites are named "ramp"`)
+  })
+}
+
+test "a later frame has to be as large as the first" with scenarios {
+  with_tool(() => {
+    expect run_on([(1, [ramp, "##\n"])], "-b 8 -c 0")
+      == refusal(2, "0-1.txt: it's 2x1, but its sprite's first frame is 4x4")
+  })
+}
+
+test "an image that lacks just its last pixel is refused" with scenarios {
+  with_tool(() => {
+    expect run_on([(1, ["P2\n2 2\n255\n0 9\n0\n"])], "-b 8 -c 0")
+      == refusal(2, "0-0.txt: the image has fewer pixels than its header says")
   })
 }
 
