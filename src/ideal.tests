@@ -1,8 +1,6 @@
-// A slow model of the smallest outlines possible, and shapes to try it on. It shares no code with
-// the search.
-import random
+// A slow model of the smallest outlines possible. It shares no code with the search.
 import ./geometry { Point }
-import ./helpers { drawn_mask, in_position, points, stick_between }
+import ./helpers { drawn_mask, points }
 import ./masks { Mask }
 import ./polygons
 import ./safety
@@ -83,81 +81,6 @@ fn pixel_corners(mask: Mask) -> List<(Int, Int)> {
   corners
 }
 
-test "the model finds the outlines that can be seen by eye" {
-  expect smallest_areas(drawn_mask("### ##. #.."), 6) == [none, none, none, none, 18, 14, 14]
-
-  // A triangle around a square is at least twice as large.
-  expect smallest_areas(drawn_mask("... .#. ..."), 4) == [none, none, none, 4, 2]
-}
-
-// The same shapes every time: a few scattered pixels in a rectangle of up to 12x12.
-pub fn scatters(count: Size) -> List<Mask> {
-  var rng = random.new(1), shapes = List<Mask>()
-  for _ in 0..count {
-    width = rng.between(5, 12)
-    var rows = List.filled(rng.between(5, 12), List.filled(width, false))
-    for _ in 0..rng.between(1, 9) {
-      y = rng.below(rows.size)
-      rows[y][rng.below(width)] = true
-    }
-
-    shapes.push(Mask { width, rows })
-  }
-
-  shapes
-}
-
-// Slanted ellipses, whose hulls have more corners than the search's beam starts at.
-pub fn ellipses() -> List<Mask> {
-  [(32, 32, 0), (36, 28, 3), (27, 38, -4), (40, 30, 7)].map(((width, height, slant)) => {
-    rows = List.filled_by(height, y => List.filled_by(width, x => {
-      across = (2 * x + 1 - width) * height
-      down = (2 * y + 1 - height) * width
-      across * across + slant * across * down / 10 + down * down <= (width * height).pow(2) * 9 / 10
-    }))
-
-    Mask { width, rows }
-  })
-}
-
-// A stick with round ends, 2 to 5 pixels thick, from near one corner to near the opposite one.
-fn stick(edit rng: random.Rng, sides: [Size]) -> Mask {
-  width = sides[rng.below(sides.size)]
-  height = sides[rng.below(sides.size)]
-  radius = 1.0 + 1.5 * rng.float()
-  margins = List.filled_by(4, _ => 5.0 * rng.float())
-  across = F64(width) - margins[0] - margins[2]
-  down = F64(height) - margins[1] - margins[3]
-  is_mirrored = rng.below(2) == 0
-
-  rows = List.filled_by(height, row => List.filled_by(width, column => {
-    x = F64(if is_mirrored { width - 1 - column } else { column }) + 0.5 - margins[0]
-    y = F64(row) + 0.5 - margins[1]
-    along = ((x * across + y * down) / (across * across + down * down)).clamp(0.0, 1.0)
-    (x - along * across).powi(2) + (y - along * down).powi(2) <= radius * radius
-  }))
-
-  Mask { width, rows }
-}
-
-pub fn sticks(count: Size, sides: [Size], seed: u32 = 1) -> List<Mask> {
-  var rng = random.new(seed)
-  List.filled_by(count, _ => stick(edit rng, sides))
-}
-
-// A stick up to 9 pixels thick, anywhere in its sprite. The border is what makes one hard to wrap,
-// so most have a tip that nearly touches one side or two.
-pub fn thick_stick(size: Size, seed: u32) -> Mask {
-  var rng = random.new(seed)
-  thickness = rng.between(2, 9)
-  tip = List.filled_by(2, _ => {
-    if rng.chance(0.8) { thickness / 2 + rng.between(1, 3) } else { rng.below(size) }
-  })
-
-  end = (rng.below(size), rng.below(size))
-  in_position(stick_between(size, (tip[0], tip[1]), end, F64(thickness) / 2.0), rng.below(8))
-}
-
 // The least area of any outline with just so many corners, dented or not. It tries every loop of
 // whole-number points, and leaves it to the safety check to say which are outlines.
 pub fn smallest_with_dents(mask: Mask, corners: Size) -> Int? {
@@ -216,4 +139,11 @@ fn cuts(a: Point, b: Point, pixel: Point) -> Bool {
     and min(a.y, b.y) <= pixel.y < max(a.y, b.y)
     and sides.any(side => side < 0)
     and sides.any(side => side > 0)
+}
+
+test "the model finds the outlines that can be seen by eye" {
+  expect smallest_areas(drawn_mask("### ##. #.."), 6) == [none, none, none, none, 18, 14, 14]
+
+  // A triangle around a square is at least twice as large.
+  expect smallest_areas(drawn_mask("... .#. ..."), 4) == [none, none, none, 4, 2]
 }

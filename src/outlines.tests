@@ -1,7 +1,8 @@
-import ./helpers { Pixel, Pixels, disc, drawn, merged, oval, points, small_mask }
+import ./helpers { Pixel, Pixels, drawn, merged, points, small_mask }
 import ./ideal
 import ./masks { Mask }
 import ./safety
+import ./shapes { disc, ellipses, oval, scatters, sticks, thick_stick }
 
 test "a full or a blank sprite has only its rectangle" {
   expect candidates(drawn(each("### ###", "... ...")))
@@ -122,14 +123,14 @@ fn looseness(shapes: [Mask], most: Size) -> List<Looseness> {
 }
 
 test "200 scatters of pixels get the smallest outlines possible" {
-  found = looseness(ideal.scatters(200), 8)[3..]
+  found = looseness(scatters(200), 8)[3..]
   expect found.map(each => each.possible) == [58, 200, 200, 200, 200, 200]
   expect found.all(each => each.missed == 0 and each.excess == 0)
 }
 
 // The limits here are what the search does today. Lower them when it gets better.
 test "ellipses get outlines that are close to the smallest possible" {
-  shapes = ideal.ellipses()
+  shapes = ellipses()
   expect shapes.all(shape => merged([shape]).hull().size > beam_corners)
 
   found = looseness(shapes, 24)[4..]
@@ -163,7 +164,7 @@ test "no shape gets more area than it did when edges were only extended" {
     (4, [2400, 2204, 2008, 1983, 1958, 1933, 1908, 1904, 1900, 1896, 1892, 1888, 1884, 1883]),
   ]
 
-  for i, shape in ideal.scatters(12) + ideal.ellipses() {
+  for i, shape in scatters(12) + ellipses() {
     found = candidates(merged([shape]))
     (fewest, areas) = recorded[i]
     for extra, area in areas { expect area_within(found, fewest + extra) <= area }
@@ -255,18 +256,18 @@ fn expect_within_a_tenth(stick: Mask, smallest: [Int?]) {
 }
 
 test "a small stick is within 10% of its smallest outline" (seed: u32) {
-  stick = ideal.sticks(1, [16, 24, 32], seed)[0]
+  stick = sticks(1, [16, 24, 32], seed)[0]
   expect_within_a_tenth(stick, ideal.smallest_areas(stick, 6))
 }
 
 test "a large stick is within 10% of its smallest outline on the border" (seed: u32) {
-  stick = ideal.sticks(1, [48, 64, 100, 128], seed)[0]
+  stick = sticks(1, [48, 64, 100, 128], seed)[0]
   expect_within_a_tenth(stick, ideal.smallest_on_border(stick, 6))
 }
 
 test "100 small sticks are within 0.1% of their smallest outlines in all, and 1.1% at worst" {
   set_time_limit(120s)
-  for tally in looseness(ideal.sticks(100, [16, 24, 32]), 6)[4..] {
+  for tally in looseness(sticks(100, [16, 24, 32]), 6)[4..] {
     expect tally.possible == 100 and tally.missed == 0
     expect tally.excess * 1000 < tally.needed and tally.worst < 11
   }
@@ -275,6 +276,6 @@ test "100 small sticks are within 0.1% of their smallest outlines in all, and 1.
 test "a stick up to 9 pixels thick is within 10% of its smallest outline, wherever it lies" (
   seed: u32,
 ) {
-  stick = ideal.thick_stick(24, seed)
+  stick = thick_stick(24, seed)
   expect_within_a_tenth(stick, ideal.smallest_areas(stick, 6))
 }

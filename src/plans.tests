@@ -1,6 +1,7 @@
 import ./ideal
 import ./polygons { crosses_itself, holds_pixel, shoelace }
-import ./helpers { Pixels, disc, drawn, merged, points, small_mask, small_size }
+import ./helpers { Pixels, drawn, merged, points, small_mask, small_size }
+import ./shapes { disc, ellipses, scatters }
 
 fn sprite_of(silhouette: Silhouette, appearances: Size = 1) -> Sprite {
   Sprite { name: "sprite", appearances, silhouette }
@@ -162,7 +163,7 @@ fn ideal_gain(shapes: [Mask], appearances: [Size], terms: Terms) -> Int {
 
 test "a plan for scatters and ellipses gains as much as any outlines could" {
   (corners, corner_cost) = each((88, 0), (110, 3), (150, 1))
-  shapes = ideal.scatters(20) + ideal.ellipses()[..2]
+  shapes = scatters(20) + ellipses()[..2]
   appearances = List.filled_by(shapes.size, i => Size(1 + i * 7 % 10))
   sprites = List.filled_by(shapes.size, i => sprite_of(merged([shapes[i]]), appearances[i]))
   terms = Terms { budget: corners, corner_cost }

@@ -1,7 +1,8 @@
 import random
-import ./helpers { disc, drawn_mask, points }
+import ./helpers { drawn_mask, points }
 import ./polygons { is_split_into, shoelace }
 import ./safety
+import ./shapes { disc }
 
 test "a convex outline gets the fan from its first corner" {
   corners = disc(each(1, 4, 100)).hull()

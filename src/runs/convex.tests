@@ -1,9 +1,10 @@
 // The outlines that the command gives to known shapes, without --dents.
 import server/scenarios { run_command, write_file }
-import ../helpers { drawing_of, in_position, mask_where, stick_between }
+import ../helpers { drawing_of, in_position, mask_where }
 import ../main { expect_outlines, printed_corners, refusal, run_on, with_tool }
 import ../masks { Mask }
 import ../polygons { shoelace }
+import ../shapes { stick_between }
 
 const coin = """
   ....#####....
