@@ -1,6 +1,6 @@
 import random
 import ./helpers {
-  Pixels, drawn_mask, in_position, mask_where, merged, points, small_mask, small_size,
+  Pixels, area_within, drawn_mask, in_position, mask_where, merged, points, small_mask, small_size,
 }
 import ./ideal
 import ./polygons { crosses_itself, holds_pixel, is_split_into }
@@ -67,20 +67,10 @@ fn Shape.shows(self, x: Int, y: Int) -> Bool {
 
 fn is_in_disc(x: Int, y: Int, radius: Int) -> Bool { x * x + y * y <= radius * radius }
 
-fn area_within(found: [Outline], corners: Int) -> Int {
-  found.filter(outline => outline.corners.size <= corners).map(outline => outline.area).min()
-    else panic("none fits")
-}
-
 test "a sword, a crescent, a star and sparks are as tight as README.md says, whichever way they face" {
   set_time_limit(120s)
   shape = each(Shape.all)
-  (flips_x, flips_y, swaps) = (each(false, true), each(false, true), each(false, true))
-  mask = mask_where(128, 128, (column, row) => {
-    (x, y) = (if flips_x { 127 - column } else { column }, if flips_y { 127 - row } else { row })
-    if swaps { shape.shows(y, x) } else { shape.shows(x, y) }
-  })
-
+  mask = in_position(mask_where(128, 128, (x, y) => shape.shows(x, y)), each(0..8))
   found = found_for(mask)
   expect found.all(outline => safety.is_safe_with_dents(outline.corners, mask))
   expect area_within(found, 8) <= 2 * shape.today.0 <= 2 * shape.limits.0

@@ -1,6 +1,7 @@
 // Helpers that the tests of several modules share.
-import ./geometry { Point }
+import ./geometry { HalfPixels, Point }
 import ./masks { Mask }
+import ./outlines { Outline }
 import ./silhouettes { Silhouette }
 
 pub fn points(pairs: [(Int, Int)]) -> List<Point> { pairs.map(((x, y)) => Point { x, y }) }
@@ -44,4 +45,10 @@ pub fn drawing_of(mask: Mask) -> Text {
   mask.rows
     .map(row => row.map(is_visible => if is_visible { "#" } else { "." }).join(""))
     .join("\n")
+}
+
+// The area that a sprite with these outlines gets if it's run alone, with no corner cost.
+pub fn area_within(found: [Outline], budget: Int) -> HalfPixels {
+  found.filter(outline => outline.corners.size <= budget).map(outline => outline.area).min()
+    else panic("none fits")
 }

@@ -1,4 +1,4 @@
-import ./helpers { Pixel, Pixels, drawn, merged, points, small_mask }
+import ./helpers { Pixel, Pixels, area_within, drawn, merged, points, small_mask }
 import ./ideal
 import ./masks { Mask }
 import ./safety
@@ -136,11 +136,6 @@ test "ellipses get outlines that are close to the smallest possible" {
   found = looseness(shapes, 24)[4..]
   expect found.all(each => each.possible == shapes.size and each.missed == 0 and each.worst <= 5)
   expect found.sum(each => each.excess) <= 20
-}
-
-// The area that a sprite gets if it's run alone, with this budget and no corner cost.
-fn area_within(found: [Outline], budget: Int) -> HalfPixels {
-  found.last_where(outline => outline.corners.size <= budget)?.area else panic("none fits")
 }
 
 // Each row has the fewest corners that were found, and the areas for that budget and the next ones.
