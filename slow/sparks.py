@@ -1,5 +1,5 @@
 #!/usr/bin/env python3
-"""With --dents, at most one sprite of sparks in 200 differs by over 10% between its positions.
+"""With --dents, at most one sprite of sparks in 200 differs by over 10% between its orientations.
 
 It takes a few minutes, so the gate leaves it out: stet build && PROGRAM=tmp/main slow/sparks.py
 """
@@ -9,7 +9,7 @@ import sys
 from concurrent.futures import ThreadPoolExecutor
 
 sys.path.append(os.path.join(os.path.dirname(__file__), "../test"))
-from pictures import areas, positions, where
+from pictures import areas, orientations, where
 
 SPRITES = 600
 
@@ -25,7 +25,7 @@ def spread(case):
     def is_visible(x, y):
         return any((x - a) ** 2 + (y - b) ** 2 <= r * r for a, b, r in discs)
 
-    pictures = positions(where(128, 128, is_visible))
+    pictures = orientations(where(128, 128, is_visible))
     found = [areas([picture], f"-b{budget}", "-c0", "--dents")[0] for picture in pictures]
     return max(found) / min(found) - 1
 

@@ -1,6 +1,6 @@
 import random
 import ./helpers {
-  Pixels, area_within, drawn_mask, in_position, mask_where, merged, points, small_mask, small_size,
+  Pixels, area_within, drawn_mask, mask_where, merged, oriented, points, small_mask, small_size,
 }
 import ./ideal
 import ./polygons { crosses_itself, holds_pixel, is_split_into }
@@ -45,12 +45,13 @@ test "every outline is safe, starts at its top left, and can be split" (pixels: 
   }
 }
 
-// The most pixels that the ticket allows with 8 and 12 corners, and the most that it takes today.
-table Shape | limits: (Int, Int) | today: (Int, Int) {
-  sword     | (2680, 1980)       | (2452, 1799)
-  crescent  | (5760, 5040)       | (5282, 4629)
-  star      | (3460, 2910)       | (3202, 2641)
-  sparks    | (3740, 3240)       | (3470, 2964)
+// The most pixels that each may take with 8 and 12 corners, as drawn in 128x128, and when it's
+// enlarged five times. An enlarged pixel counts as one.
+table Shape | as_drawn: (Int, Int) | enlarged: (Int, Int) {
+  sword     | (2452, 1799)         | (2680, 1980)
+  crescent  | (5282, 4629)         | (5760, 5040)
+  star      | (3202, 2641)         | (3460, 2910)
+  sparks    | (3470, 2964)         | (3740, 3240)
 }
 
 fn Shape.shows(self, x: Int, y: Int) -> Bool {
@@ -70,19 +71,19 @@ fn is_in_disc(x: Int, y: Int, radius: Int) -> Bool { x * x + y * y <= radius * r
 test "a sword, a crescent, a star and sparks are as tight as README.md says, whichever way they face" {
   set_time_limit(120s)
   shape = each(Shape.all)
-  mask = in_position(mask_where(128, 128, (x, y) => shape.shows(x, y)), each(0..8))
+  mask = oriented(mask_where(128, 128, (x, y) => shape.shows(x, y)), each(0..8))
   found = found_for(mask)
   expect found.all(outline => safety.is_safe_with_dents(outline.corners, mask))
-  expect area_within(found, 8) <= 2 * shape.today.0 <= 2 * shape.limits.0
-  expect area_within(found, 12) <= 2 * shape.today.1 <= 2 * shape.limits.1
+  expect area_within(found, 8) <= 2 * shape.as_drawn.0
+  expect area_within(found, 12) <= 2 * shape.as_drawn.1
 }
 
-test "they keep within the ticket's limits at five times the size" {
+test "a sword, a crescent, a star and sparks are nearly as tight at five times the size" {
   set_time_limit(120s)
   shape = each(Shape.all)
   found = found_for(mask_where(640, 640, (x, y) => shape.shows(x / 5, y / 5)))
-  expect area_within(found, 8) <= 50 * shape.limits.0
-    and area_within(found, 12) <= 50 * shape.limits.1
+  expect area_within(found, 8) <= 2 * 25 * shape.enlarged.0
+  expect area_within(found, 12) <= 2 * 25 * shape.enlarged.1
 }
 
 test "40 scatters of 6x6 pixels get the smallest outlines possible with four and five corners" {
@@ -162,30 +163,30 @@ test "a narrow gap opens the hollow of a large ring" {
   expect area_within(found_for(ring), 32) <= 2 * limit
 }
 
-test "so does one where every tour would touch itself" {
+test "a narrow gap opens a ring's hollow even where every tour would touch itself" {
   (size, thickness, first_blank) = each((100, 5.0, 38), (200, 4.0, 39))
-  ring = in_position(cut_ring(size, thickness, first_blank, 2), each(0..8))
+  ring = oriented(cut_ring(size, thickness, first_blank, 2), each(0..8))
 
   // With its hollow, the ring would take over three quarters of the square.
   expect area_within(found_for(ring), 32) <= 2 * size * size / 4
 }
 
-test "two or three sparks get a tight outline of six corners, in every position" {
+test "two or three sparks get a tight outline of six corners, in every orientation" {
   three: List<(Int, Int, Int)> = [(33, 17, 12), (10, 95, 9), (58, 45, 19)]
   two: List<(Int, Int, Int)> = [(38, 18, 17), (111, 109, 14)]
   (discs, limit) = each((three, 3260), (two, 3420))
   mask =
     mask_where(128, 128, (x, y) => discs.any(((a, b, radius)) => is_in_disc(x - a, y - b, radius)))
-  expect area_within(found_for(in_position(mask, each(0..8))), 6) <= 2 * limit
+  expect area_within(found_for(oriented(mask, each(0..8))), 6) <= 2 * limit
 }
 
-test "so do sparks whose best neck is an elbow outside their hull" {
+test "sparks whose best neck is an elbow outside their hull get a tight outline of six corners" {
   mask = mask_where(128, 128, (x, y) => {
     is_in_disc(x - 7, y - 118, 7)
       or is_in_disc(x - 97, y - 19, 13)
       or is_in_disc(x - 101, y - 42, 7)
   })
 
-  // The smallest known has 2651.5, and positions may differ by 10%.
-  expect area_within(found_for(in_position(mask, each(0..8))), 6) <= 2 * 2916
+  // The smallest known has 2651.5, and orientations may differ by 10%.
+  expect area_within(found_for(oriented(mask, each(0..8))), 6) <= 2 * 2916
 }

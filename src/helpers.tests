@@ -32,12 +32,12 @@ pub fn mask_where(width: Size, height: Size, is_visible: fn(Int, Int) -> Bool) -
   Mask { width, rows: List.filled_by(height, y => List.filled_by(width, x => is_visible(x, y))) }
 }
 
-// One of a picture's eight positions, which are its quarter turns and their mirror images.
-pub fn in_position(mask: Mask, position: Size) -> Mask {
+// One of a picture's eight orientations, which are its quarter turns and their mirror images.
+pub fn oriented(mask: Mask, orientation: Size) -> Mask {
   var rows = copy mask.rows
-  if position % 2 == 1 { rows.reverse() }
-  if position / 2 % 2 == 1 { rows = rows.map(row => row.reversed()) }
-  if position < 4 { return Mask { width: mask.width, rows } }
+  if orientation % 2 == 1 { rows.reverse() }
+  if orientation / 2 % 2 == 1 { rows = rows.map(row => row.reversed()) }
+  if orientation < 4 { return Mask { width: mask.width, rows } }
   mask_where(rows.size, mask.width, (x, y) => rows[x][y])
 }
 

@@ -128,7 +128,7 @@ test "200 scatters of pixels get the smallest outlines possible" {
   expect found.all(each => each.missed == 0 and each.excess == 0)
 }
 
-// The limits here are what the search does today. Lower them when it gets better.
+// The limits here are the search's own results. Lower them when it gets better.
 test "ellipses get outlines that are close to the smallest possible" {
   shapes = ellipses()
   expect shapes.all(shape => merged([shape]).hull().size > beam_corners)
@@ -138,8 +138,9 @@ test "ellipses get outlines that are close to the smallest possible" {
   expect found.sum(each => each.excess) <= 20
 }
 
-// Each row has the fewest corners that were found, and the areas for that budget and the next ones.
-test "no shape gets more area than it did when edges were only extended" {
+// Each row has the fewest corners that extending edges finds, and its areas for that budget and the
+// next ones. They're written out, so that this fails if extending edges gets looser too.
+test "no scatter or ellipse gets more area than is recorded for extending edges alone" {
   recorded: List<(Int, List<Int>)> = [
     (4, [150, 101, 93, 89, 86]),
     (4, [88, 73, 63, 57, 56]),

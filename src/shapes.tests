@@ -1,6 +1,6 @@
 // Makes the shapes that the search is tried on.
 import random
-import ./helpers { in_position, mask_where, merged }
+import ./helpers { mask_where, merged, oriented }
 import ./masks { Mask }
 import ./silhouettes { Silhouette, Span }
 
@@ -102,5 +102,5 @@ pub fn thick_stick(size: Size, seed: u32) -> Mask {
   })
 
   end = (rng.below(size), rng.below(size))
-  in_position(stick_between(size, (tip[0], tip[1]), end, F64(thickness) / 2.0), rng.below(8))
+  oriented(stick_between(size, (tip[0], tip[1]), end, F64(thickness) / 2.0), rng.below(8))
 }

@@ -20,13 +20,13 @@ test "a skin holds every piece, and never touches itself" (pixels: Pixels) {
   expect skins_of(mask).all(skin => safety.is_safe_with_dents(skin, mask))
 }
 
-test "so does the skin for each route" (pixels: Pixels) {
+test "the skin for each route holds every piece, and never touches itself" (pixels: Pixels) {
   mask = small_mask(pixels)
   expect by_route(Tally(mask), merged([mask]).hull())
     .all(skin => safety.is_safe_with_dents(skin, mask))
 }
 
-test "so does that of a large or ragged sprite, which is carved in larger cells" {
+test "the skin of a large or ragged sprite, which is carved in larger cells, is safe" {
   (width, height) = each((300, 301), (2, 999), (999, 3), (100, 100))
   var rng = random.new(1)
   chance = each(0.002, 0.1, 0.5)

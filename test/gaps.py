@@ -3,7 +3,7 @@
 import math
 import random
 
-from pictures import areas, positions, where
+from pictures import areas, orientations, where
 
 # How far a point is from the middle, for a ring, a square frame and a diamond.
 DISTANCES = (math.hypot, lambda x, y: max(abs(x), abs(y)), lambda x, y: abs(x) + abs(y))
@@ -19,7 +19,7 @@ for size in [rng.randint(40, 256) for _ in range(120)] + [257, 300, 512, 700, 10
         is_gap = x >= outer and first <= y < first + gap
         return inner <= distance(x + 0.5 - outer, y + 0.5 - outer) <= outer and not is_gap
 
-    picture = rng.choice(positions(where(size, size, is_visible)))
+    picture = rng.choice(orientations(where(size, size, is_visible)))
     [area] = areas([picture], "-b32", "-c0", "--dents")
 
     # The smallest of these hollows is over a quarter of the square.

@@ -9,7 +9,7 @@ def where(width, height, is_visible):
     return [bytes(is_visible(x, y) for x in range(width)) for y in range(height)]
 
 
-def positions(picture):
+def orientations(picture):
     """Returns its quarter turns and their mirror images."""
     found = []
     for _ in range(4):

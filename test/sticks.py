@@ -1,9 +1,9 @@
 #!/usr/bin/env python3
-"""A stick can have the same area in every position, so one that gets more in some is loose there."""
+"""A stick can have the same area in every orientation, so one that gets more in some is loose there."""
 import math
 import random
 
-from pictures import areas, positions, where
+from pictures import areas, orientations, where
 
 
 def stick(size, tip, end, thickness):
@@ -24,6 +24,6 @@ for _ in range(500):
     tip = [thickness // 2 + rng.randint(1, 3) for _ in "xy"]
     end = [rng.randrange(8, size) for _ in "xy"]
 
-    # No fifth corner could pay for itself, so each position gets its best four.
-    found = areas(positions(stick(size, tip, end, thickness)), "-b32", f"-c{size * size}")
+    # No fifth corner could pay for itself, so each orientation gets its best four.
+    found = areas(orientations(stick(size, tip, end, thickness)), "-b32", f"-c{size * size}")
     assert max(found) <= 1.05 * min(found), (size, tip, end, thickness, found)

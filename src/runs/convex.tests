@@ -1,6 +1,6 @@
 // The outlines that the command gives to known shapes, without --dents.
 import server/scenarios { run_command, write_file }
-import ../helpers { drawing_of, in_position, mask_where }
+import ../helpers { drawing_of, mask_where, oriented }
 import ../main { expect_outlines, printed_corners, refusal, run_on, with_tool }
 import ../masks { Mask }
 import ../polygons { shoelace }
@@ -157,12 +157,13 @@ test "a diagonal sprite gets its smallest outline of four or five corners" with 
   })
 }
 
-test "a thick stick gets its smallest outline of four corners, in every position" with scenarios {
-  (stick, position) = (each(Stick.all), each(0..8))
-  mask = in_position(stick.mask(), position)
+test "a thick stick gets its smallest outline of four corners, in every orientation"
+    with scenarios {
+  (stick, orientation) = (each(Stick.all), each(0..8))
+  mask = oriented(stick.mask(), orientation)
   with_tool(() => {
     ended = run_on([(1, [drawing_of(mask)])], "-b 4 -c 0")
-    if position == 0 { expect_outlines(ended, [stick.best]) }
+    if orientation == 0 { expect_outlines(ended, [stick.best]) }
     expect shoelace(printed_corners(ended.stdout.lines()[1]))
       == shoelace(printed_corners(stick.best))
   })
