@@ -1,10 +1,16 @@
 #!/usr/bin/env python3
-"""With --dents, pixel art takes less time than the same shapes drawn large."""
+"""With --dents, pixel art takes less time than the same shapes drawn large, and stays tight."""
 import math
 import os
 import random
 
 from pictures import areas, where
+
+# The area of the 200 mixed shapes below, from a search that's about three times as long. To get it
+# again, give tiny sprites `Effort { ..usual, rounds: 12, tries_routes: false }` in src/efforts.stet,
+# and read what this prints, before its check of speed fails:
+#   stet build && PROGRAM=tmp/main test/pixel_art.py
+AREA_FROM_LONG_SEARCH = 23958.5
 
 
 def drawn(shape, width, height):
@@ -42,12 +48,14 @@ def mixed_shape(rng):
     ])
 
 
-check_speed([drawn(coin, 16, 16)] * 100, [drawn(coin, 128, 128)] * 100)
-
 rng = random.Random(1)
 shapes = [(mixed_shape(rng), rng.randint(8, 20), rng.randint(8, 20)) for _ in range(200)]
 small = [drawn(*each) for each in shapes]
 
-# The speed may cost 0.5% more area than a search three times as long finds.
-assert sum(run(small)) <= 1.005 * 23958.5
+# The speed may cost 0.5% more area.
+area = sum(run(small))
+print(f"the mixed shapes get an area of {area}")
+assert area <= 1.005 * AREA_FROM_LONG_SEARCH
+
+check_speed([drawn(coin, 16, 16)] * 100, [drawn(coin, 128, 128)] * 100)
 check_speed(small, [drawn(shape, 128, 128) for shape, _, _ in shapes])
