@@ -1,16 +1,21 @@
 #!/usr/bin/env python3
-"""Runs the built program on a large game's sprites, and checks its answer independently."""
-import json
+"""Runs the built program on the largest inputs, and checks its answers with geometry of its own.
+
+The inputs are a large game's 2,000 sprites, with and without --dents, and three sprites of specks
+in 4096x4096: very many, some with a wide margin, and a few far apart. The last two are also timed.
+"""
 import math
-import os
 import random
-import subprocess
 import time
 from concurrent.futures import ThreadPoolExecutor
+
+from pictures import folder_of, report_on
 
 SPRITES = 2000
 BUDGET = 6 * SPRITES
 CORNER_COST = 10
+LARGEST_SIZE = 4096
+MOST_SECONDS = 30
 
 
 def ellipse(size, squash, slant):
@@ -24,29 +29,25 @@ def ellipse(size, squash, slant):
     return spans
 
 
-def write_mask(file, spans):
+def picture_of_spans(spans):
     size = len(spans)
-    with open(file, "wb") as out:
-        out.write(b"P5 %d %d 255\n" % (size, size))
-        for left, right in spans:
-            out.write(bytes(left) + b"\1" * (right - left) + bytes(size - right))
+    return [bytes(left) + b"\1" * (right - left) + bytes(size - right) for left, right in spans]
 
 
-def write_specks(specks):
-    pixels = bytearray(4096 * 4096)
+def picture_of_specks(specks):
+    rows = [bytearray(LARGEST_SIZE) for _ in range(LARGEST_SIZE)]
     for x, y in specks:
-        pixels[4096 * y + x] = 1
-    with open("specks.pgm", "wb") as out:
-        out.write(b"P5 4096 4096 255\n" + pixels)
+        rows[y][x] = 1
+    return rows
 
 
 def square(x, y, padding):
     """Returns a pixel and its margin as (y, left, right), as far as the sprite has room."""
-    rows = range(max(y - padding, 0), min(y + padding + 1, 4096))
-    return [(row, max(x - padding, 0), min(x + padding + 1, 4096)) for row in rows]
+    rows = range(max(y - padding, 0), min(y + padding + 1, LARGEST_SIZE))
+    return [(row, max(x - padding, 0), min(x + padding + 1, LARGEST_SIZE)) for row in rows]
 
 
-def check_outline(entry, frames):
+def check_convex_outline(entry, frames):
     size = len(frames[0])
     corners = entry["outline"]
     edges = list(zip(corners, corners[1:] + corners[:1]))
@@ -98,69 +99,84 @@ def check_dented_outline(entry, runs):
     assert sum(areas) == 2 * entry["area"], entry
 
 
-def run_with_dents(*options):
-    command = [os.environ["PROGRAM"], ".", "--dents", "--json", *options]
-    return json.loads(subprocess.check_output(command))
-
-
-rng = random.Random(1)
-sprites, animations = [], []
-for i in range(SPRITES):
-    size = 4096 if i == 0 else rng.randint(16, 128)
+def random_sprite(rng, size):
+    """Returns its appearances, and the spans of its two frames."""
     frames = [ellipse(size, rng.uniform(0.2, 1), rng.uniform(-0.7, 0.7)) for _ in range(2)]
-    files = [f"{i}-{n}.pgm" for n in range(len(frames))]
-    for file, spans in zip(files, frames):
-        write_mask(file, spans)
-    sprites.append({"name": f"sprite{i}", "appearances": rng.randint(1, 500), "frames": files})
-    animations.append(frames)
+    return rng.randint(1, 500), frames
 
-with open("sprites.json", "w") as out:
-    json.dump({"sprites": sprites}, out)
 
-# This run is the longest, so it goes on beside the next.
-dented_run = ThreadPoolExecutor().submit(run_with_dents, f"-b{BUDGET}", f"-c{CORNER_COST}")
+def check_convex_game(report, sprites):
+    entries, total = report["sprites"], report["total"]
+    assert [entry["name"] for entry in entries] == [str(i) for i in range(SPRITES)]
+    for entry, (_, frames) in zip(entries, sprites):
+        check_convex_outline(entry, frames)
 
-command = [os.environ["PROGRAM"], ".", f"-b{BUDGET}", f"-c{CORNER_COST}", "--json"]
-report = json.loads(subprocess.check_output(command))
-entries, total = report["sprites"], report["total"]
+    # These sprites could use more corners than there are, so none should be left over.
+    assert total["corners"] == sum(len(entry["outline"]) for entry in entries) == BUDGET
+    assert total["saved"] == sum(e["saved"] * count for e, (count, _) in zip(entries, sprites))
 
-assert [entry["name"] for entry in entries] == [sprite["name"] for sprite in sprites]
-for entry, frames in zip(entries, animations):
-    check_outline(entry, frames)
 
-# These sprites could use more corners than there are, so none should be left over.
-assert total["corners"] == sum(len(entry["outline"]) for entry in entries) == BUDGET
-assert total["saved"] == sum(e["saved"] * s["appearances"] for e, s in zip(entries, sprites))
+def check_dented_game(report, sprites):
+    assert report["total"]["corners"] == BUDGET
+    for entry, (_, frames) in zip(report["sprites"], sprites, strict=True):
+        runs = [(y, *span) for spans in frames for y, span in enumerate(spans) if span[0] < span[1]]
+        check_dented_outline(entry, runs)
 
-dented = dented_run.result()
-assert dented["total"]["corners"] == BUDGET and dented["total"]["net_saved"] > total["net_saved"]
-for entry, frames in zip(dented["sprites"], animations, strict=True):
-    runs = [(y, *span) for spans in frames for y, span in enumerate(spans) if span[0] < span[1]]
-    check_dented_outline(entry, runs)
 
-# Scattered specks are the hardest case for one large sprite.
-specks = [(rng.randrange(4096), rng.randrange(4096)) for _ in range(50_000)]
-write_specks(specks)
-with open("sprites.json", "w") as out:
-    json.dump({"sprites": [{"name": "specks", "appearances": 1, "frames": ["specks.pgm"]}]}, out)
+def check_large_game(rng):
+    sprites = [random_sprite(rng, LARGEST_SIZE)]
+    sprites += [random_sprite(rng, rng.randint(16, 128)) for _ in range(SPRITES - 1)]
+    drawn = ((count, [picture_of_spans(spans) for spans in frames]) for count, frames in sprites)
+    terms = (f"-b{BUDGET}", f"-c{CORNER_COST}")
 
-[entry] = run_with_dents("-b32", "-c0")["sprites"]
-check_dented_outline(entry, [(y, x, x + 1) for x, y in specks])
+    # The run with dents is the longest, so it goes on beside the other.
+    with folder_of(drawn) as folder, ThreadPoolExecutor() as pool:
+        dented_run = pool.submit(report_on, folder, *terms, "--dents")
+        convex = report_on(folder, *terms)
+        check_convex_game(convex, sprites)
+        dented = dented_run.result()
 
-# A wide margin may take half a minute. These specks are few enough that most margins stay apart.
-specks = specks[:200]
-write_specks(specks)
+    check_dented_game(dented, sprites)
+    assert dented["total"]["net_saved"] > convex["total"]["net_saved"]
 
-started = time.monotonic()
-[entry] = run_with_dents("-b32", "-c0", "--padding", "64")["sprites"]
-assert time.monotonic() - started < 30 and entry["saved"] > 0, entry
-check_dented_outline(entry, [run for x, y in specks for run in square(x, y, 64)])
 
-# So may a few specks, whose necks cross the whole sprite by every route.
-specks = [(5, 9), (4090, 3), (2, 4088), (4080, 4091), (2048, 2000)]
-write_specks(specks)
+def wrap_specks(specks, *options):
+    """Returns their sprite's entry in the report, and the seconds that the program took."""
+    with folder_of([(1, [picture_of_specks(specks)])]) as folder:
+        started = time.monotonic()
+        [entry] = report_on(folder, "-b32", "-c0", "--dents", *options)["sprites"]
+        return entry, time.monotonic() - started
 
-started = time.monotonic()
-[entry] = run_with_dents("-b32", "-c0")["sprites"]
-assert time.monotonic() - started < 30, entry
-check_dented_outline(entry, [(y, x, x + 1) for x, y in specks])
+
+def check_many_specks(specks):
+    """Scattered specks are the hardest case for one large sprite."""
+    entry, _ = wrap_specks(specks)
+    check_dented_outline(entry, [(y, x, x + 1) for x, y in specks])
+
+
+def check_wide_margins(specks):
+    """The specks have to be few enough that most margins stay apart."""
+    entry, seconds = wrap_specks(specks, "--padding", "64")
+    assert seconds < MOST_SECONDS and entry["saved"] > 0, (seconds, entry)
+    check_dented_outline(entry, [run for x, y in specks for run in square(x, y, 64)])
+
+
+def check_far_specks():
+    """Their necks cross the whole sprite by every route."""
+    specks = [(5, 9), (4090, 3), (2, 4088), (4080, 4091), (2048, 2000)]
+    entry, seconds = wrap_specks(specks)
+    assert seconds < MOST_SECONDS, (seconds, entry)
+    check_dented_outline(entry, [(y, x, x + 1) for x, y in specks])
+
+
+def main():
+    rng = random.Random(1)
+    check_large_game(rng)
+
+    specks = [(rng.randrange(LARGEST_SIZE), rng.randrange(LARGEST_SIZE)) for _ in range(50_000)]
+    check_many_specks(specks)
+    check_wide_margins(specks[:200])
+    check_far_specks()
+
+
+main()

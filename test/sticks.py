@@ -1,5 +1,5 @@
 #!/usr/bin/env python3
-"""A stick can have the same area in every orientation, so one that gets more in some is loose there."""
+"""A stick can have the same area in every orientation, so one with more in some is loose."""
 import math
 import random
 
