@@ -46,12 +46,13 @@ test "every outline is safe, starts at its top left, and can be split" (pixels: 
 }
 
 // The most pixels that each may take with 8 and 12 corners, as drawn in 128x128, and when it's
-// enlarged five times. An enlarged pixel counts as one.
-table Shape | as_drawn: (Int, Int) | enlarged: (Int, Int) {
-  sword     | (2452, 1799)         | (2680, 1980)
-  crescent  | (5282, 4629)         | (5760, 5040)
-  star      | (3202, 2641)         | (3460, 2910)
-  sparks    | (3470, 2964)         | (3740, 3240)
+// enlarged five times. An enlarged pixel counts as one. The last column is for 12 corners and no
+// dents.
+table Shape | as_drawn: (Int, Int) | enlarged: (Int, Int) | convex: Int {
+  sword     | (2452, 1799)         | (2680, 1980)         | 5158
+  crescent  | (5282, 4629)         | (5760, 5040)         | 8602
+  star      | (3202, 2641)         | (3460, 2910)         | 7441
+  sparks    | (3470, 2964)         | (3740, 3240)         | 5535
 }
 
 fn Shape.shows(self, x: Int, y: Int) -> Bool {
@@ -76,6 +77,7 @@ test "a sword, a crescent, a star and sparks are as tight as README.md says, whi
   expect found.all(outline => safety.is_safe_with_dents(outline.corners, mask))
   expect area_within(found, 8) <= 2 * shape.as_drawn.0
   expect area_within(found, 12) <= 2 * shape.as_drawn.1
+  expect area_within(outlines.candidates(merged([mask])), 12) <= 2 * shape.convex
 }
 
 test "a sword, a crescent, a star and sparks are nearly as tight at five times the size" {
