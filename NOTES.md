@@ -33,7 +33,6 @@
   chosen only if it's smaller than every convex one found with no more corners.
 - README.md's limits on the gaps that `--dents` finds go by the box around the visible pixels, and not by
   the sprite's rectangle.
-- With `--dents`, pixel art of up to 20x20 takes less time than the same shapes at 128x128.
 - Names have to be unique and not blank. They're compared exactly, so `a` and `a ` are two sprites. The
   table shows a control character in a name as U+FFFD, and the JSON keeps it.
 - A list is refused if it has an unknown field, or if its appearances add up to more than about
