@@ -1,4 +1,4 @@
-import ./helpers { Pixels, drawn_mask, points, small_mask, small_size }
+import ./helpers { Pixel, Pixels, drawn_mask, points, small_mask, small_size }
 import ./geometry { Rectangle, area }
 import ./safety
 
@@ -9,7 +9,7 @@ test "a loose dent is pulled into the corner of an L" {
   expect annealer.tightened(loose, 200) == points([(0, 0), (1, 0), (1, 3), (6, 3), (6, 4), (0, 4)])
 }
 
-test "corners are added, moved and removed safely, and moving them adds no area" (pixels: Pixels) {
+fn expect_safe_changes(pixels: [Pixel]) {
   mask = small_mask(pixels)
   tally = Tally(mask)
   var annealer = Annealer(tally)
@@ -28,4 +28,12 @@ test "corners are added, moved and removed safely, and moving them adds no area"
     expect corners.size == changed.size and area(corners) <= area(changed)
     expect safety.is_safe_with_dents(corners, mask)
   }
+}
+
+test "corners are added, moved and removed safely, and moving them adds no area" (pixels: Pixels) {
+  expect_safe_changes(pixels)
+}
+
+test "corners are moved safely in an outline that comes down to a triangle" {
+  expect_safe_changes([Pixel { x: 3, y: 3 }, Pixel { x: 3, y: 0 }])
 }

@@ -82,7 +82,9 @@ inline fn Draft.allows(edit self, change: Change) -> Bool {
     gained += @trial_counts[i]
   }
 
-  var at = change.before
+  // In a triangle, `after` may be `before`, and then all three edges are replaced.
+  gained -= @counts[change.before]
+  var at = index_after(change.before, @corners)
   while at != change.after {
     gained -= @counts[at]
     at = index_after(at, @corners)

@@ -1,6 +1,15 @@
-import ./helpers { Pixel, Pixels, small_mask, small_size }
+import ./helpers { Pixel, Pixels, drawn_mask, points, small_mask, small_size }
 import ./geometry { Rectangle, area, corner_at }
 import ./safety
+
+test "a change to all three edges of a triangle is allowed just if it holds the pixels" {
+  tally = Tally(drawn_mask("#... .... .... ...."))
+  triangle = points([(0, 0), (4, 0), (0, 4)])
+  var draft = Draft(tally, triangle)
+  smaller = points([(2, 0), (0, 2)])
+  expect draft.changed(Change(triangle, 0, 2, smaller)) == triangle[..1] + smaller
+  expect draft.changed(Change(triangle, 1, 2, points([(4, 4), (2, 2)]))) is none
+}
 
 type UpToTwo = Int where 0 <= it <= 2
 data Step { before: u8, dropped: UpToTwo, added: UpToTwo, places: [Pixel; 2] }
@@ -22,7 +31,7 @@ test "a change is allowed just if the whole outline is, and its area is tracked 
     })
 
     expected = corners[before..before + 1] + new + kept
-    if expected.size < 4 { continue }
+    if expected.size < 3 { continue }
 
     change = Change(corners, before, step.dropped, new)
     expect change.added_area == area(expected) - area(corners)
