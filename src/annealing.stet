@@ -52,16 +52,14 @@ fn mean_edge_length(corners: [Point]) -> F64 {
   lengths.sum() / F64(corners.size)
 }
 
-// A number from 0 to 1 picks the first kind that it's below. A tight edge rests on pixels, so most
-// moves keep one edge on its line, or roll it around them.
-table MoveKind       | below: F64 {
-  nudge              | 0.3  // a corner goes any way
-  slide_on_last_edge | 0.5  // a corner goes along the edge that leads to it
-  slide_on_next_edge | 0.7  // or along the one that leads from it
-  roll               | 1.0  // one end of an edge slides out, and the other about as far in
-}
+// A tight edge rests on pixels, so most moves keep an edge on its line, or roll it around them. A
+// random number from 0 to 1 picks the first of these kinds that it's below, and otherwise a roll.
+const nudges_below = 0.3               // a corner goes any way
+const slides_on_last_edge_below = 0.5  // a corner goes along the edge that leads to it
+const slides_on_next_edge_below = 0.7  // or along the one that leads from it
 
-// A roll's second end goes up to this share farther or less far, since the pixel that the edge
+// In a roll, one end of an edge slides out along its other edge, and the other end about as far in.
+// That second end goes up to this share farther or less far, since the pixel that the edge
 // rests on is seldom at its middle.
 const roll_spread = 0.6
 
@@ -69,14 +67,14 @@ const roll_spread = 0.6
 fn Annealer.random_move(edit self, corners: [Point], before: Size) -> Change {
   (a, b, c, d) = four_from(before, corners)
   pick = @rng.float()
-  if pick < MoveKind.nudge.below {
+  if pick < nudges_below {
     reach = @step(min(a.distance_to(b), b.distance_to(c)))
     nudged = @rounded(F64(b.x) + reach * @signed(), F64(b.y) + reach * @signed())
     return Change(corners, before, 1, [nudged])
   }
 
-  if pick < MoveKind.slide_on_next_edge.below {
-    from = if pick < MoveKind.slide_on_last_edge.below { a } else { c }
+  if pick < slides_on_next_edge_below {
+    from = if pick < slides_on_last_edge_below { a } else { c }
     reach = @step(max(a.distance_to(b), b.distance_to(c)))
     return Change(corners, before, 1, [@slid(from, b, reach / from.distance_to(b))])
   }
